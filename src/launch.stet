@@ -1,6 +1,8 @@
 // Launches the command, and reports whether the kernel started it.
 import exec
+import sockets
 import system
+import tasks
 import unix
 import ./errno { Errno }
 
@@ -12,17 +14,30 @@ pub type Outcome =
   | refused(Int)               // It didn't start, and this is the kernel's errno.
   | uncertain(system.FsError)  // The launch itself broke, so it may or may not have started.
 
+const relayed_signals: List<unix.SignalKind> = [:term, :hup, :int, :quit, :usr1, :usr2]
+
 // Runs the file at `path` to its end. `name` is what the command sees as its own name.
 pub fn launch(path: Str, name: Str, arguments: [Text]) -> Outcome {
-  FileInfo.forget_causes()
-  match exec.start(exec.any_program(path, arguments), start_options(name)) {
-    :started(child) => :started(wait_for_ending(child))
-    :not_runnable => :refused(Errno.bad_format.number)
-    :failed(reason) => if FileInfo.take_cause(reason) is some(cause) {
-      :refused(cause.number)
-    } else {
-      :uncertain(reason)
+  sockets.receive_signals(relayed_signals, signals => {
+    FileInfo.forget_causes()
+    match exec.start(exec.any_program(path, arguments), start_options(name)) {
+      :started(child) => :started(wait_for_ending(child, signals))
+      :not_runnable => :refused(Errno.bad_format.number)
+      :failed(reason) => if FileInfo.take_cause(reason) is some(cause) {
+        :refused(cause.number)
+      } else {
+        :uncertain(reason)
+      }
     }
+  })
+}
+
+// A shell only abandons a loop or a script at Ctrl-C if its child died of that signal. So after a
+// command that was asked to stop, the launcher ends in the same way once main returns.
+pub fn end_like(outcome: Outcome) {
+  :started(:killed(number)) = outcome else return
+  if unix.SignalKind.of_number(number) is some(signal) and signal is :int | :term | :hup {
+    Signals.exit_with_signal(signal)
   }
 }
 
@@ -44,10 +59,25 @@ fn start_options(name: Str) -> exec.Start {
   }
 }
 
-fn wait_for_ending(child: exec.Child) -> Ending {
-  match exec.wait_for_end(child) {
-    :exited(code) => :exited(u8(code))
-    :killed(signal) => :killed(signal)
-    :gone | :timed_out => panic("nothing else waits for the command, or cancels this wait")
+fn wait_for_ending(child: exec.Child, signals: sockets.SignalQueue) -> Ending {
+  loop {
+    (ending, received) = tasks.race(() => exec.wait_for_end(child), () => signals.next())
+    match ending {
+      :exited(code) => return :exited(u8(code))
+      :killed(signal) => return :killed(signal)
+      :timed_out => if received is some(signal) { relay(child, signal) }
+      :gone => panic("nothing else waits for the command")
+    }
+  }
+}
+
+fn relay(child: exec.Child, signal: unix.SignalKind) {
+  // A terminal sends its keys' signals to the command too, which mustn't see one Ctrl-C as two.
+  if signal is :int | :quit and unix.Stream.all.any(stream => Terminal.is_terminal(stream)) {
+    return
+  }
+
+  if Exec.signal(child, signal, false) is :failed(reason) {
+    Log.line("whystart: couldn't pass a signal on to the command: {reason}")
   }
 }

@@ -11,8 +11,10 @@ data Options { command: cli.Setting, arguments: cli.Rest }
 Options is cli.Cli { command as "COMMAND", arguments as "ARGUMENT" }
 
 fn run(name: Str, arguments: [Text]) -> u8 {
-  decision = verdict.judge(launch.launch(name, name, arguments))
+  outcome = launch.launch(name, name, arguments)
+  decision = verdict.judge(outcome)
   if report.render(name, decision) is some(text) { io.print_error(text) }
+  launch.end_like(outcome)
   decision.exit_code()
 }
 
