@@ -5,4 +5,7 @@ pub table Errno | number: Int {
   too_big       | 7   // E2BIG
   bad_format    | 8   // ENOEXEC
   denied        | 13  // EACCES
+  not_folder    | 20  // ENOTDIR
+  name_too_long | 36  // ENAMETOOLONG
+  too_deep      | 40  // ELOOP
 }

@@ -1,0 +1,46 @@
+// What a trace finds on its way from a command's name to a program that the kernel can load.
+import system
+import ./errno { Errno }
+
+pub type Step =
+  | link(path: Text, target: Text)
+  | obstacle(Obstacle)
+
+// `culprit` is the path or the argument at fault.
+pub data Obstacle { culprit: Text, problem: Problem }
+
+pub type Problem =
+  | missing
+  | broken_link(target: Text, absent: Text)  // `absent` is the part of the target that's missing.
+  | link_loop
+  | too_many_links
+  | not_folder
+  | closed_folder(Permissions)
+  | name_too_long
+  | path_too_long
+  | not_regular(system.FileKind)
+  | not_executable(Permissions)
+  | unexamined(reason: Text)  // The trace couldn't look, which says nothing about the kernel.
+
+// Which three bits of a mode apply to this user.
+pub table Class | letter: Str | execute_bit: Int {
+  owner         | "u"         | 0o100
+  group         | "g"         | 0o010
+  others        | "o"         | 0o001
+}
+
+pub data Permissions { mode: Int, owner: Int, class: Class }
+
+// Whether the kernel gives this errno when it meets this problem.
+pub fn Problem.explains(self, errno: Int) -> Bool {
+  expected: Errno = match self {
+    :missing | :broken_link(_, _) => :no_entry
+    :link_loop | :too_many_links => :too_deep
+    :not_folder => :not_folder
+    :closed_folder(_) | :not_regular(_) | :not_executable(_) => :denied
+    :name_too_long | :path_too_long => :name_too_long
+    :unexamined(_) => return false
+  }
+
+  errno == expected.number
+}
