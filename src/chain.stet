@@ -2,9 +2,14 @@
 import system
 import ./errno { Errno }
 
-pub type Step =
-  | link(path: Text, target: Text)
-  | obstacle(Obstacle)
+// The steps from one path, in the order that the kernel takes them.
+pub data Trace { path: Text, steps: List<Step> }
+
+pub fn Trace.obstacles(self) -> List<Obstacle> {
+  @steps.filter_map(step => if step is :obstacle(obstacle) { obstacle } else { none })
+}
+
+pub type Step = link(path: Text, target: Text) | obstacle(Obstacle)
 
 // `culprit` is the path or the argument at fault.
 pub data Obstacle { culprit: Text, problem: Problem }

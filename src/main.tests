@@ -29,3 +29,12 @@ test "a mistake in the launcher's own arguments exits with 125" with scenarios {
     expect run_command(each("", "--nonsense ./job")).exit_code == 125
   })
 }
+
+test "an error that the trace can't explain is called unknown" with scenarios {
+  with_tool(() => {
+    Exec.register("./job", Script { runnable: false })
+    result = run_command("./job")
+    expect result.exit_code == 126
+    expect result.stderr.contains("\ncause: unknown.")
+  })
+}

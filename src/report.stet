@@ -1,21 +1,56 @@
 // Lays out what the launcher prints.
 import unix
+import ./chain { Obstacle, Step, Trace }
+import ./explain { explain }
 import ./launch { Ending }
 import ./quoting { quote }
 import ./verdict { Verdict }
 
-// Returns none for a command that ran and succeeded.
-pub fn render(name: Str, verdict: Verdict) -> Text? {
+// Returns no lines for a command that ran and succeeded.
+pub fn render(name: Str, verdict: Verdict, traces: [Trace]) -> List<Text> {
   subject = "whystart: {quote(name)}"
   match verdict {
-    :ran(:exited(0)) => none
-    :ran(ending) => "{subject} started, and then {describe_ending(ending)}"
-    :unexplained(errno) => {
-      "{subject} did not start: {describe_errno(errno)}\n"
-        + "cause: unknown. Nothing that could be examined explains this error."
+    :ran(:exited(0)) => []
+    :ran(ending) => ["{subject} started, and then {describe_ending(ending)}"]
+    :blocked(errno, obstacle) => {
+      [refusal_line(subject, errno)] + chain_lines(traces) + diagnosis_lines(obstacle)
     }
-    :uncertain(reason) => "{subject} may or may not have started, since the launch broke: {reason}"
+    :unexplained(errno) => [refusal_line(subject, errno)] + chain_lines(traces) + [
+      "cause: unknown. Nothing that could be examined explains this error.",
+      "repair: None is known. Check the system's log, its limits and any security policy.",
+    ]
+    :uncertain(reason) => ["{subject} may or may not have started. The launch broke: {reason}"]
   }
+}
+
+fn refusal_line(subject: Str, errno: Int) -> Text {
+  error = unix.SystemError { number: errno }
+  "{subject} did not start: {error} ({error.name() else "errno {errno}"})"
+}
+
+fn chain_lines(traces: [Trace]) -> List<Text> {
+  var lines: List<Text> = ["chain:"]
+  for trace in traces {
+    for step in trace.steps { lines.push("  {describe_step(step)}") }
+  }
+
+  lines
+}
+
+fn describe_step(step: Step) -> Text {
+  match step {
+    :link(path, target) => "{quote(path)} is a link to {quote(target)}"
+    :obstacle(obstacle) => "{quote(obstacle.culprit)} {explain(obstacle).finding}"
+  }
+}
+
+fn diagnosis_lines(obstacle: Obstacle) -> List<Text> {
+  explanation = explain(obstacle)
+  var lines: List<Text> = ["cause: {quote(obstacle.culprit)} {explanation.finding}."]
+  if explanation.detail is some(detail) { lines.push("  {detail}") }
+  lines.push("repair: {explanation.repair}")
+  if explanation.command is some(command) { lines.push("  {command}") }
+  lines
 }
 
 fn describe_ending(ending: Ending) -> Text {
@@ -28,5 +63,3 @@ fn describe_ending(ending: Ending) -> Text {
     }
   }
 }
-
-fn describe_errno(number: Int) -> Text { "{unix.SystemError { number }}" }

@@ -1,5 +1,6 @@
 // Decides what to tell the user. Whether the command started is the kernel's word alone.
 import system
+import ./chain { Obstacle }
 import ./errno { Errno }
 import ./launch { Ending, Outcome }
 
@@ -10,13 +11,19 @@ const not_found: u8 = 127
 
 pub type Verdict =
   | ran(Ending)
-  | unexplained(Int)  // It didn't start, and nothing that was found explains this errno.
+  | blocked(errno: Int, Obstacle)
+  | unexplained(errno: Int)
   | uncertain(system.FsError)
 
-pub fn judge(outcome: Outcome) -> Verdict {
+// A trace only imitates the kernel, and files can change under it. So what it found are suspects,
+// and one is blamed only if it would give the errno that the kernel really gave.
+pub fn judge(outcome: Outcome, suspects: [Obstacle]) -> Verdict {
   match outcome {
     :started(ending) => :ran(ending)
-    :refused(errno) => :unexplained(errno)
+    :refused(errno) => match suspects.first_where(suspect => suspect.problem.explains(errno)) {
+      some(obstacle) => :blocked(errno, obstacle)
+      none => :unexplained(errno)
+    }
     :uncertain(reason) => :uncertain(reason)
   }
 }
@@ -25,7 +32,9 @@ pub fn Verdict.exit_code(self) -> u8 {
   match self {
     :ran(:exited(code)) => code
     :ran(:killed(signal)) => u8(128 + signal)
-    :unexplained(errno) => if errno == Errno.no_entry.number { not_found } else { cannot_start }
+    :blocked(errno, _) | :unexplained(errno) => {
+      if errno == Errno.no_entry.number { not_found } else { cannot_start }
+    }
     :uncertain(_) => launcher_failed
   }
 }
