@@ -1,0 +1,32 @@
+// Reads a script's #! line as Linux does (fs/binfmt_script.c).
+import system
+
+// The kernel looks at no more of a file than this to choose how to run it.
+pub const head_bytes = 256
+
+const blanks = ascii_set(" \t")
+
+// All that follows the interpreter is one argument, even if it has spaces in it. A carriage return
+// is an ordinary character here.
+pub data Shebang { interpreter: Text, argument: Text? = none }
+
+pub type LineError = no_interpreter | cut_off
+
+// `head` is the start of a file. Returns none if that isn't a script.
+pub fn parse(head: [u8]) -> Shebang? {
+  rest = try head.first_items(head_bytes).strip_prefix("#!")
+  end = rest.find_where(byte => byte is '\n' | 0) else rest.size
+  start = rest[..end].skip(0, blanks)
+  if start == end { fail LineError.no_interpreter }
+
+  name_size = rest[start..end].find_in(blanks) else end - start
+  name_end = start + name_size
+  if "#!".size + name_end == head_bytes { fail LineError.cut_off }
+  interpreter = system.decode_file_name(rest[start..name_end])
+
+  // If the line fills the kernel's buffer, its last byte is overwritten to end the string.
+  last = min(end, head_bytes - "#!".size - 1)
+  argument = rest[name_end..last].trim_chars(blanks)
+  if argument.is_empty() { return Shebang { interpreter } }
+  Shebang { interpreter, argument: system.decode_file_name(argument) }
+}
