@@ -1,6 +1,8 @@
 // What a trace finds on its way from a command's name to a program that the kernel can load.
 import system
 import ./errno { Errno }
+import ./formats { Format }
+import ./shebang { LineError, Shebang }
 
 // The steps from one path, in the order that the kernel takes them.
 pub data Trace { path: Text, steps: List<Step> }
@@ -9,7 +11,7 @@ pub fn Trace.obstacles(self) -> List<Obstacle> {
   @steps.filter_map(step => if step is :obstacle(obstacle) { obstacle } else { none })
 }
 
-pub type Step = link(path: Text, target: Text) | obstacle(Obstacle)
+pub type Step = link(path: Text, target: Text) | script(path: Text, Shebang) | obstacle(Obstacle)
 
 // `culprit` is the path or the argument at fault.
 pub data Obstacle { culprit: Text, problem: Problem }
@@ -25,6 +27,12 @@ pub type Problem =
   | path_too_long
   | not_regular(system.FileKind)
   | not_executable(Permissions)
+  | carriage_return(interpreter: Text, ends_line: Bool)
+  | missing_interpreter(script: Text)
+  | bad_interpreter_line(LineError)
+  | interpreter_loop(interpreter: Text)
+  | too_many_scripts
+  | wrong_format(Format)
   | unexamined(reason: Text)  // The trace couldn't look, which says nothing about the kernel.
 
 // Which three bits of a mode apply to this user.
@@ -40,10 +48,14 @@ pub data Permissions { mode: Int, owner: Int, class: Class }
 pub fn Problem.explains(self, errno: Int) -> Bool {
   expected: Errno = match self {
     :missing | :broken_link(_, _) => :no_entry
-    :link_loop | :too_many_links => :too_deep
+    :carriage_return(_, _) | :missing_interpreter(_) => :no_entry
+    :link_loop | :too_many_links | :interpreter_loop(_) | :too_many_scripts => :too_deep
     :not_folder => :not_folder
     :closed_folder(_) | :not_regular(_) | :not_executable(_) => :denied
     :name_too_long | :path_too_long => :name_too_long
+    // If the file ends at its #!, the kernel tries the empty name, which is the working folder.
+    :bad_interpreter_line(:no_interpreter) if errno == Errno.denied.number => :denied
+    :bad_interpreter_line(_) | :wrong_format(_) => :bad_format
     :unexamined(_) => return false
   }
 

@@ -1,7 +1,10 @@
 // Puts an obstacle into words, and suggests a repair.
 import system
 import ./chain { Obstacle, Permissions }
+import ./formats { Format }
 import ./quoting { quote }
+import ./shebang
+import ./trace
 import ./walk
 
 // - `finding` follows the culprit's name, and says what's wrong with it.
@@ -53,6 +56,37 @@ pub fn explain(obstacle: Obstacle) -> Explanation {
     :not_executable(permissions) => {
       explain_denial("is a file that you may not execute", culprit, permissions)
     }
+    :carriage_return(interpreter, ends_line) => Explanation {
+      finding: "has a carriage return in its #! line",
+      detail: "The return is taken as part of the name, so the search is for {quote(interpreter)}.",
+      repair: "Give the file Unix line endings:",
+      command: sed(if ends_line { `s/\r*$//` } else { `s/\r*$//; s/\r/\n/g` }, culprit),
+    }
+    :missing_interpreter(script) => Explanation {
+      finding: "does not exist",
+      detail: "It is the interpreter that the #! line of {quote(script)} names.",
+      repair: "Install it, or put the full path of an installed interpreter in that line.",
+    }
+    :bad_interpreter_line(:no_interpreter) => Explanation {
+      finding: "has a #! line that names no interpreter",
+      repair: "Put the interpreter's path after the #!, as in #!/bin/sh.",
+    }
+    :bad_interpreter_line(:cut_off) => Explanation {
+      finding: "names an interpreter whose path is too long",
+      detail: "Linux reads only the first {shebang.head_bytes} bytes of a script.",
+      repair: "Move the interpreter to a shorter path, or name a link to it.",
+    }
+    :interpreter_loop(interpreter) => Explanation {
+      finding: "closes a loop of interpreters",
+      detail: "Its #! line leads back to {quote(interpreter)}.",
+      repair: "Name a compiled program in one of the loop's #! lines.",
+    }
+    :too_many_scripts => Explanation {
+      finding: "is one script too many",
+      detail: "Linux follows at most {trace.max_scripts} #! lines in a row.",
+      repair: "Name a compiled program in an earlier #! line.",
+    }
+    :wrong_format(format) => explain_format(format, culprit)
     :unexamined(reason) => Explanation {
       finding: "could not be examined: {reason}",
       repair: "Try again as a user who may read it.",
@@ -79,6 +113,36 @@ fn explain_denial(finding: Str, culprit: Str, permissions: Permissions) -> Expla
     command: "chmod {class.letter}+x {culprit}",
   }
 }
+
+fn explain_format(format: Format, culprit: Str) -> Explanation {
+  replace_it = "Get a build of the program for Linux."
+  match format {
+    :empty => Explanation { finding: "is empty", repair: "Copy, download or build it again." }
+    :byte_order_mark => Explanation {
+      finding: "has a byte order mark before its #!",
+      repair: "Remove those three invisible bytes:",
+      command: sed(`1s/^\xef\xbb\xbf//`, culprit),
+    }
+    :late_interpreter_line => Explanation {
+      finding: "has blank space before its #!",
+      repair: "Make the #! the file's first two bytes:",
+      command: sed(`0,/#!/{/#!/!d; s/^[^#]*//}`, culprit),
+    }
+    :text => Explanation {
+      finding: "is text with no #! line",
+      detail: "A shell may run such a file itself, but the kernel won't.",
+      repair: "Add a first line that names its interpreter, such as #!/bin/sh.",
+    }
+    :windows => Explanation { finding: "looks like a Windows program", repair: replace_it }
+    :macos => Explanation { finding: "looks like a macOS program", repair: replace_it }
+    :unknown => Explanation {
+      finding: "is neither a script nor a Linux program",
+      repair: "Check that it's the right file, and that it has been unpacked.",
+    }
+  }
+}
+
+fn sed(script: Str, culprit: Str) -> Text { "sed -i '{script}' {culprit}" }
 
 table describe_kind(kind: system.FileKind) -> Str {
   :folder                       => "a folder"

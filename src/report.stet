@@ -40,6 +40,10 @@ fn chain_lines(traces: [Trace]) -> List<Text> {
 fn describe_step(step: Step) -> Text {
   match step {
     :link(path, target) => "{quote(path)} is a link to {quote(target)}"
+    :script(path, line) => {
+      argument = line.argument.map(word => ", with the argument {quote(word)}") else ""
+      "{quote(path)} is a script for {quote(line.interpreter)}{argument}"
+    }
     :obstacle(obstacle) => "{quote(obstacle.culprit)} {explain(obstacle).finding}"
   }
 }

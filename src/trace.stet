@@ -1,9 +1,71 @@
-// Follows one path as execve would, without running anything.
-import ./chain { Step, Trace }
-import ./walk
+// Follows one path as execve would, from each script to its interpreter, without running anything.
+import file_details
+import system
+import ./chain { Obstacle, Step, Trace }
+import ./formats
+import ./shebang { Shebang }
+import ./walk { Place }
+
+// Linux runs a script's interpreter even if that is a script too, but only this many in a row.
+pub const max_scripts = 5
 
 pub fn trace(path: Str) -> Trace {
   var steps = List<Step>()
-  _ = walk.find_executable(path, edit steps) catch obstacle { steps.push(:obstacle(obstacle)) }
+  follow(path, edit steps) catch obstacle { steps.push(:obstacle(obstacle)) }
   Trace { path, steps }
+}
+
+fn follow(path: Str, edit steps: List<Step>) {
+  var file = walk.find_executable(path, edit steps), scripts = List<Place>()
+  loop {
+    head = read_bytes(file.path, 0, shebang.head_bytes)
+    line = shebang.parse(head) catch e {
+      fail Obstacle { culprit: file.path, problem: :bad_interpreter_line(e) }
+    }
+
+    some(found) = line else return check_binary(file.path, head)
+    steps.push(:script(file.path, found))
+    interpreter = find_interpreter(file.path, found, edit steps)
+    scripts.push(file)
+    if scripts.any(script => script.metadata.is_same_file(interpreter.metadata)) {
+      fail Obstacle { culprit: file.path, problem: :interpreter_loop(interpreter.path) }
+    }
+
+    if scripts.size > max_scripts {
+      fail Obstacle { culprit: file.path, problem: :too_many_scripts }
+    }
+
+    file = interpreter
+  }
+}
+
+fn find_interpreter(script: Str, line: Shebang, edit steps: List<Step>) -> Place {
+  walk.find_executable(line.interpreter, edit steps) catch obstacle {
+    if obstacle.problem is not :missing { fail obstacle }
+    if walk.last_name(obstacle.culprit).has('\r') { fail carriage_return(script, line) }
+    fail Obstacle { culprit: line.interpreter, problem: :missing_interpreter(script) }
+  }
+}
+
+fn carriage_return(script: Str, line: Shebang) -> Obstacle {
+  // A file with no line feeds is all one line to the kernel, so more text follows the first return.
+  is_last = line.argument is none and not line.interpreter.trim_end().has('\r')
+  Obstacle { culprit: script, problem: :carriage_return(line.interpreter, is_last) }
+}
+
+fn check_binary(path: Str, head: [u8]) {
+  if not head.starts_with("\u{7f}ELF") {
+    fail Obstacle { culprit: path, problem: :wrong_format(formats.recognize(head)) }
+  }
+}
+
+// Returns fewer than `size` bytes if the file ends first.
+fn read_bytes(path: Str, at: Size, size: Size) -> List<u8> {
+  var bytes = List.filled(size, u8(0))
+  count = file_details.open_regular_file(system.any_path(path)).read_at(at, edit bytes) catch e {
+    fail Obstacle { culprit: path, problem: :unexamined("{e.reason}") }
+  }
+
+  bytes.truncate(count)
+  bytes
 }

@@ -129,4 +129,6 @@ pub fn join(folder: Str, name: Str) -> Text {
   if folder.ends_with("/") { "{folder}{name}" } else { "{folder}/{name}" }
 }
 
+pub fn last_name(path: Str) -> Str { path.cut_last('/').1 else path }
+
 fn obstacle(culprit: Str, take problem: Problem) -> Obstacle { Obstacle { culprit, problem } }
