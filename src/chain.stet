@@ -17,6 +17,8 @@ pub type Step = link(path: Text, target: Text) | script(path: Text, Shebang) | o
 pub data Obstacle { culprit: Text, problem: Problem }
 
 pub type Problem =
+  | empty_name
+  | not_on_path(Clue)
   | missing
   | broken_link(target: Text, absent: Text)  // `absent` is the part of the target that's missing.
   | link_loop
@@ -28,12 +30,21 @@ pub type Problem =
   | not_regular(system.FileKind)
   | not_executable(Permissions)
   | carriage_return(interpreter: Text, ends_line: Bool)
-  | missing_interpreter(script: Text)
+  | missing_interpreter(script: Text, namesake: Text?)  // PATH may have one of the same name.
   | bad_interpreter_line(LineError)
   | interpreter_loop(interpreter: Text)
   | too_many_scripts
   | wrong_format(Format)
   | unexamined(reason: Text)  // The trace couldn't look, which says nothing about the kernel.
+
+// The likeliest reason that a name wasn't found on PATH.
+pub type Clue =
+  | carriage_return
+  | in_working_folder
+  | tilde(entry: Text)
+  | closed_folder(folder: Text, Permissions)
+  | bad_link(link: Text)
+  | no_clue
 
 // Which three bits of a mode apply to this user.
 pub table Class | letter: Str | execute_bit: Int {
@@ -47,8 +58,8 @@ pub data Permissions { mode: Int, owner: Int, class: Class }
 // Whether the kernel gives this errno when it meets this problem.
 pub fn Problem.explains(self, errno: Int) -> Bool {
   expected: Errno = match self {
-    :missing | :broken_link(_, _) => :no_entry
-    :carriage_return(_, _) | :missing_interpreter(_) => :no_entry
+    :empty_name | :not_on_path(_) | :missing | :broken_link(_, _) => :no_entry
+    :carriage_return(_, _) | :missing_interpreter(_, _) => :no_entry
     :link_loop | :too_many_links | :interpreter_loop(_) | :too_many_scripts => :too_deep
     :not_folder => :not_folder
     :closed_folder(_) | :not_regular(_) | :not_executable(_) => :denied

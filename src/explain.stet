@@ -1,6 +1,6 @@
 // Puts an obstacle into words, and suggests a repair.
 import system
-import ./chain { Obstacle, Permissions }
+import ./chain { Clue, Obstacle, Permissions }
 import ./formats { Format }
 import ./quoting { quote }
 import ./shebang
@@ -15,6 +15,11 @@ pub data Explanation { finding: Text, detail: Text? = none, repair: Text, comman
 pub fn explain(obstacle: Obstacle) -> Explanation {
   culprit = quote(obstacle.culprit)
   match obstacle.problem {
+    :empty_name => Explanation {
+      finding: "is an empty name",
+      repair: "If the command comes from a variable, check that it is set.",
+    }
+    :not_on_path(clue) => explain_not_on_path(obstacle.culprit, clue)
     :missing => Explanation {
       finding: "does not exist",
       repair: "Check the path's spelling, and which folder you are in.",
@@ -62,10 +67,14 @@ pub fn explain(obstacle: Obstacle) -> Explanation {
       repair: "Give the file Unix line endings:",
       command: sed(if ends_line { `s/\r*$//` } else { `s/\r*$//; s/\r/\n/g` }, culprit),
     }
-    :missing_interpreter(script) => Explanation {
+    :missing_interpreter(script, namesake) => Explanation {
       finding: "does not exist",
       detail: "It is the interpreter that the #! line of {quote(script)} names.",
-      repair: "Install it, or put the full path of an installed interpreter in that line.",
+      repair: if namesake is some(path) {
+        "PATH has {quote(path)}, so the line could be #!/usr/bin/env {quote(walk.last_name(path))}"
+      } else {
+        "Install it, or put the full path of an installed interpreter in that line."
+      },
     }
     :bad_interpreter_line(:no_interpreter) => Explanation {
       finding: "has a #! line that names no interpreter",
@@ -90,6 +99,44 @@ pub fn explain(obstacle: Obstacle) -> Explanation {
     :unexamined(reason) => Explanation {
       finding: "could not be examined: {reason}",
       repair: "Try again as a user who may read it.",
+    }
+  }
+}
+
+fn explain_not_on_path(name: Str, clue: Clue) -> Explanation {
+  finding = "was not found on PATH"
+  match clue {
+    :carriage_return => Explanation {
+      finding,
+      detail: "The name ends in a carriage return.",
+      repair: "Give Unix line endings to the file that the name came from.",
+    }
+    :in_working_folder => Explanation {
+      finding,
+      detail: "It is in the working folder, which PATH doesn't list.",
+      repair: "Name it as {quote("./{name}")}",
+    }
+    :tilde(entry) => Explanation {
+      finding,
+      detail: "PATH has {quote(entry)}, but only a shell takes ~ for your home folder.",
+      repair: "Write $HOME in place of ~ where PATH is set.",
+    }
+    :closed_folder(folder, permissions) => {
+      denial = explain_denial(finding, quote(folder), permissions)
+      Explanation {
+        ..denial,
+        detail: "It may be below {quote(folder)}, a folder that you may not enter.",
+        repair: "If it isn't there, install it. If it is, open that folder. {denial.repair}",
+      }
+    }
+    :bad_link(link) => Explanation {
+      finding,
+      detail: "Part of PATH can't be searched, since the link {quote(link)} leads nowhere.",
+      repair: "Mend that link if the command belongs there, and otherwise install the command.",
+    }
+    :no_clue => Explanation {
+      finding,
+      repair: "Check its spelling, install it, or add its folder to PATH.",
     }
   }
 }

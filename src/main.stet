@@ -1,10 +1,11 @@
 // whystart COMMAND [ARGUMENT...]
 import cli
 import io
-import ./chain { Trace }
-import ./launch
+import ./errno { Errno }
+import ./evidence { Evidence }
+import ./launch { Outcome }
 import ./report
-import ./trace { trace }
+import ./search
 import ./verdict
 
 // Launches a command and, if it doesn't start, names the obstacle and suggests a repair.
@@ -13,10 +14,15 @@ data Options { command: cli.Setting, arguments: cli.Rest }
 Options is cli.Cli { command as "COMMAND", arguments as "ARGUMENT" }
 
 fn run(name: Str, arguments: [Text]) -> u8 {
-  outcome = launch.launch(name, name, arguments)
-  traces: List<Trace> = if outcome is :refused(_) { [trace(name)] } else { [] }
-  decision = verdict.judge(outcome, traces.flat_map(found => found.obstacles()))
-  for line in report.render(name, decision, traces) { io.print_error(line) }
+  chosen = search.choose(name)
+  outcome: Outcome = match chosen {
+    some(path) => launch.launch(path, name, arguments)
+    none => :refused(Errno.no_entry.number)
+  }
+
+  found = if outcome is :refused(_) { evidence.gather(name, chosen) } else { Evidence {} }
+  decision = verdict.judge(outcome, found.suspects)
+  for line in report.render(name, decision, found) { io.print_error(line) }
   launch.end_like(outcome)
   decision.exit_code()
 }

@@ -1,21 +1,26 @@
 // Lays out what the launcher prints.
 import unix
-import ./chain { Obstacle, Step, Trace }
+import ./chain { Obstacle, Step }
+import ./evidence { Evidence }
 import ./explain { explain }
 import ./launch { Ending }
 import ./quoting { quote }
+import ./search
 import ./verdict { Verdict }
 
 // Returns no lines for a command that ran and succeeded.
-pub fn render(name: Str, verdict: Verdict, traces: [Trace]) -> List<Text> {
+pub fn render(name: Str, verdict: Verdict, evidence: Evidence) -> List<Text> {
   subject = "whystart: {quote(name)}"
   match verdict {
     :ran(:exited(0)) => []
     :ran(ending) => ["{subject} started, and then {describe_ending(ending)}"]
     :blocked(errno, obstacle) => {
-      [refusal_line(subject, errno)] + chain_lines(traces) + diagnosis_lines(obstacle)
+      [refusal_line(subject, errno)]
+        + chain_lines(name, evidence)
+        + diagnosis_lines(obstacle)
+        + alternative_lines(evidence)
     }
-    :unexplained(errno) => [refusal_line(subject, errno)] + chain_lines(traces) + [
+    :unexplained(errno) => [refusal_line(subject, errno)] + chain_lines(name, evidence) + [
       "cause: unknown. Nothing that could be examined explains this error.",
       "repair: None is known. Check the system's log, its limits and any security policy.",
     ]
@@ -28,13 +33,28 @@ fn refusal_line(subject: Str, errno: Int) -> Text {
   "{subject} did not start: {error} ({error.name() else "errno {errno}"})"
 }
 
-fn chain_lines(traces: [Trace]) -> List<Text> {
+fn chain_lines(name: Str, evidence: Evidence) -> List<Text> {
+  if evidence.traces.is_empty() { return [] }
   var lines: List<Text> = ["chain:"]
-  for trace in traces {
-    for step in trace.steps { lines.push("  {describe_step(step)}") }
+  for trace in evidence.traces {
+    is_tried = trace.path == evidence.tried
+    has_heading = search.is_searched(name) and (is_tried or trace.steps.size > 1)
+    if has_heading {
+      lines.push("  {quote(trace.path)}{if is_tried { " (tried)" } else { "" }}:")
+    }
+
+    indent = if has_heading { "    " } else { "  " }
+    for step in trace.steps { lines.push("{indent}{describe_step(step)}") }
   }
 
   lines
+}
+
+// Points out a working copy of the command that the broken one hides.
+fn alternative_lines(evidence: Evidence) -> List<Text> {
+  clear = evidence.traces.first_where(trace => trace.obstacles().is_empty()) else return []
+  if clear.path == evidence.tried { return [] }
+  ["note: Nothing was found in the way of {quote(clear.path)}, which is also on PATH."]
 }
 
 fn describe_step(step: Step) -> Text {

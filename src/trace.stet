@@ -3,6 +3,7 @@ import file_details
 import system
 import ./chain { Obstacle, Step, Trace }
 import ./formats
+import ./search
 import ./shebang { Shebang }
 import ./walk { Place }
 
@@ -43,7 +44,8 @@ fn find_interpreter(script: Str, line: Shebang, edit steps: List<Step>) -> Place
   walk.find_executable(line.interpreter, edit steps) catch obstacle {
     if obstacle.problem is not :missing { fail obstacle }
     if walk.last_name(obstacle.culprit).has('\r') { fail carriage_return(script, line) }
-    fail Obstacle { culprit: line.interpreter, problem: :missing_interpreter(script) }
+    namesake = search.find_executable(walk.last_name(line.interpreter))
+    fail Obstacle { culprit: line.interpreter, problem: :missing_interpreter(script, namesake) }
   }
 }
 

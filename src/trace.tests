@@ -1,8 +1,9 @@
-import system { FakeDisk }
+import system { FakeDisk, FakeEnv }
 import unix { FakeProcess }
 import ./fixtures { link, put }
 
 with Fs, Disk, FileInfo, FileControl = FakeDisk.new(), Process = FakeProcess.new()
+with Env = FakeEnv.new()
 
 test "the chain goes through an interpreter's links to the file at fault" {
   put("job", "#!/here/sh -e\n")
@@ -21,7 +22,7 @@ test "a carriage return is blamed only if it's in the name that's missing" {
   expect trace("./first").obstacles()
     == [Obstacle { culprit: "./first", problem: :carriage_return("bin/sh\r", true) }]
   expect trace("./second").obstacles()
-    == [Obstacle { culprit: "gone/sh\r", problem: :missing_interpreter("./second") }]
+    == [Obstacle { culprit: "gone/sh\r", problem: :missing_interpreter("./second", none) }]
 }
 
 test "a loop of interpreters is found under any name" {

@@ -25,6 +25,13 @@ pub fn find_executable(path: Str, edit steps: List<Step>) -> Place {
   place
 }
 
+// Asks the kernel directly, so that a launch doesn't depend on this module's imitation of it.
+pub fn is_executable(path: Str) -> Bool {
+  FileInfo.stat(:path(system.any_path(path)), true) is :ok(metadata)
+    and metadata.kind == :file
+    and not is_denied(path)
+}
+
 fn resolve(path: Str, edit steps: List<Step>) -> Place {
   if system.raw_name_bytes(path).size > max_path_bytes { fail obstacle(path, :path_too_long) }
   var walker = Walker {}

@@ -1,0 +1,47 @@
+// Gathers what can be found out about a command that didn't start.
+import ./chain { Clue, Obstacle, Trace }
+import ./search
+import ./trace { trace }
+import ./walk
+
+// - `traces` has one for each path that the name may stand for.
+// - `tried` is the path that was launched, if there was any to launch.
+// - `suspects` are the obstacles in that path's way. Another path's can't have stopped the launch.
+pub data Evidence { traces: List<Trace> = [], tried: Text? = none, suspects: List<Obstacle> = [] }
+
+pub fn gather(name: Str, take tried: Text?) -> Evidence {
+  traces = search.candidates(name).map(trace)
+  suspects: List<Obstacle> = match traces.first_where(found => found.path == tried) {
+    some(found) => found.obstacles()
+    none => [not_found(name, traces)]
+  }
+
+  Evidence { traces, tried, suspects }
+}
+
+fn not_found(name: Str, traces: [Trace]) -> Obstacle {
+  if name.is_empty() { return Obstacle { culprit: name, problem: :empty_name } }
+  Obstacle { culprit: name, problem: :not_on_path(find_clue(name, traces)) }
+}
+
+fn find_clue(name: Str, traces: [Trace]) -> Clue {
+  if name.ends_with("\r") { return :carriage_return }
+  if walk.is_executable("./{name}") { return :in_working_folder }
+  for found in traces {
+    if found.path.strip_prefix("~/") is some(rest)
+        and Env.get("HOME") is some(home)
+        and walk.is_executable(walk.join(home, rest)) {
+      return :tilde(found.path.cut_last('/').0)
+    }
+  }
+
+  for obstacle in traces.flat_map(found => found.obstacles()) {
+    match obstacle.problem {
+      :closed_folder(permissions) => return :closed_folder(obstacle.culprit, permissions)
+      :link_loop | :too_many_links | :broken_link(_, _) => return :bad_link(obstacle.culprit)
+      else => {}
+    }
+  }
+
+  :no_clue
+}
