@@ -1,5 +1,6 @@
 // What a trace finds on its way from a command's name to a program that the kernel can load.
 import system
+import ./elf { Flaw, Machine }
 import ./errno { Errno }
 import ./formats { Format }
 import ./shebang { LineError, Shebang }
@@ -11,7 +12,11 @@ pub fn Trace.obstacles(self) -> List<Obstacle> {
   @steps.filter_map(step => if step is :obstacle(obstacle) { obstacle } else { none })
 }
 
-pub type Step = link(path: Text, target: Text) | script(path: Text, Shebang) | obstacle(Obstacle)
+pub type Step =
+  | link(path: Text, target: Text)
+  | script(path: Text, Shebang)
+  | binary(path: Text, loader: Text?)
+  | obstacle(Obstacle)
 
 // `culprit` is the path or the argument at fault.
 pub data Obstacle { culprit: Text, problem: Problem }
@@ -35,6 +40,10 @@ pub type Problem =
   | interpreter_loop(interpreter: Text)
   | too_many_scripts
   | wrong_format(Format)
+  | bad_elf(Flaw)
+  | wrong_machine(built_for: u16, host: Machine)
+  | missing_loader(program: Text)
+  | bad_loader(program: Text)
   | unexamined(reason: Text)  // The trace couldn't look, which says nothing about the kernel.
 
 // The likeliest reason that a name wasn't found on PATH.
@@ -55,20 +64,28 @@ pub table Class | letter: Str | execute_bit: Int {
 
 pub data Permissions { mode: Int, owner: Int, class: Class }
 
-// Whether the kernel gives this errno when it meets this problem.
+// Whether the kernel may give this errno when it meets this problem.
 pub fn Problem.explains(self, errno: Int) -> Bool {
-  expected: Errno = match self {
-    :empty_name | :not_on_path(_) | :missing | :broken_link(_, _) => :no_entry
-    :carriage_return(_, _) | :missing_interpreter(_, _) => :no_entry
-    :link_loop | :too_many_links | :interpreter_loop(_) | :too_many_scripts => :too_deep
-    :not_folder => :not_folder
-    :closed_folder(_) | :not_regular(_) | :not_executable(_) => :denied
-    :name_too_long | :path_too_long => :name_too_long
-    // If the file ends at its #!, the kernel tries the empty name, which is the working folder.
-    :bad_interpreter_line(:no_interpreter) if errno == Errno.denied.number => :denied
-    :bad_interpreter_line(_) | :wrong_format(_) => :bad_format
-    :unexamined(_) => return false
-  }
+  @errnos().any(expected => expected.number == errno)
+}
 
-  errno == expected.number
+fn Problem.errnos(self) -> List<Errno> {
+  match self {
+    :empty_name | :not_on_path(_) | :missing | :broken_link(_, _) => [:no_entry]
+    :carriage_return(_, _) | :missing_interpreter(_, _) | :missing_loader(_) => [:no_entry]
+    :link_loop | :too_many_links | :interpreter_loop(_) | :too_many_scripts => [:too_deep]
+    :not_folder => [:not_folder]
+    :closed_folder(_) | :not_regular(_) | :not_executable(_) => [:denied]
+    :name_too_long | :path_too_long => [:name_too_long]
+
+    // If the file ends at its #!, the kernel tries the empty name, which is the working folder.
+    :bad_interpreter_line(:no_interpreter) => [:bad_format, :denied]
+    :bad_interpreter_line(:cut_off) | :wrong_format(_) | :wrong_machine(_, _) => [:bad_format]
+
+    // Some reads that come up short are reported as EIO.
+    :bad_elf(:damaged) => [:bad_format, :io_error]
+    :bad_elf(:object_file | :core_dump) => [:bad_format]
+    :bad_loader(_) => [:bad_library, :io_error]
+    :unexamined(_) => []
+  }
 }

@@ -8,7 +8,7 @@ const loader_segment = 3        // PT_INTERP
 
 pub type Flaw = object_file | core_dump | damaged
 
-// `number` is the header's e_machine.
+// `number` is the header's e_machine. A 64-bit host's name here is the one that uname gives.
 pub table Machine | number: u16 | title: Str {
   x86             | 3           | "32-bit x86"
   mips            | 8           | "MIPS"

@@ -1,6 +1,7 @@
 // Puts an obstacle into words, and suggests a repair.
 import system
 import ./chain { Clue, Obstacle, Permissions }
+import ./elf { Machine }
 import ./formats { Format }
 import ./quoting { quote }
 import ./shebang
@@ -96,6 +97,33 @@ pub fn explain(obstacle: Obstacle) -> Explanation {
       repair: "Name a compiled program in an earlier #! line.",
     }
     :wrong_format(format) => explain_format(format, culprit)
+    :bad_elf(:object_file) => Explanation {
+      finding: "is an object file, and not a program",
+      repair: "Link it, as by leaving out the compiler's -c.",
+    }
+    :bad_elf(:core_dump) => Explanation {
+      finding: "is a core dump, and not a program",
+      repair: "Open it in a debugger, or run the program that left it.",
+    }
+    :bad_elf(:damaged) => Explanation {
+      finding: "is a damaged or incomplete program",
+      detail: "Its ELF headers are invalid, or the file ends in the middle of them.",
+      repair: "Copy, download or build it again.",
+    }
+    :wrong_machine(built_for, host) => Explanation {
+      finding: "is built for {describe_machine(built_for)}, but this machine is {host.title}",
+      repair: "Get a build for {host.title}, or run it under an emulator.",
+    }
+    :missing_loader(program) => Explanation {
+      finding: "does not exist",
+      detail: "It is the loader that {quote(program)} was linked to use.",
+      repair: "Install the C library that has this loader, or get a build for this system.",
+    }
+    :bad_loader(program) => Explanation {
+      finding: "is not a loader that {quote(program)} can use",
+      detail: "A loader has to be an intact ELF file for the same machine.",
+      repair: "Install the C library that has this loader again.",
+    }
     :unexamined(reason) => Explanation {
       finding: "could not be examined: {reason}",
       repair: "Try again as a user who may read it.",
@@ -190,6 +218,10 @@ fn explain_format(format: Format, culprit: Str) -> Explanation {
 }
 
 fn sed(script: Str, culprit: Str) -> Text { "sed -i '{script}' {culprit}" }
+
+fn describe_machine(number: u16) -> Text {
+  Machine.all.first_where(machine => machine.number == number)?.title else "machine type {number}"
+}
 
 table describe_kind(kind: system.FileKind) -> Str {
   :folder                       => "a folder"

@@ -35,7 +35,8 @@ pub fn elf_file(
   if is_64_bit { fields.push((0, 4)) }
   fields.extend([(header_size + entry_size, word), (0, word), (0, word), (stored.size, word)])
 
-  var file = concat(["\u{7f}ELF", [if is_64_bit { 2 } else { 1 }, if is_big_endian { 2 } else { 1 }]])
+  var file =
+    concat(["\u{7f}ELF", [if is_64_bit { 2 } else { 1 }, if is_big_endian { 2 } else { 1 }]])
   file.grow_to(16, 0)
   for (value, width) in fields {
     bytes = copy u64(value).le_bytes()[..width]

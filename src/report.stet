@@ -64,6 +64,8 @@ fn describe_step(step: Step) -> Text {
       argument = line.argument.map(word => ", with the argument {quote(word)}") else ""
       "{quote(path)} is a script for {quote(line.interpreter)}{argument}"
     }
+    :binary(path, some(loader)) => "{quote(path)} is a program whose loader is {quote(loader)}"
+    :binary(path, none) => "{quote(path)} is a static program"
     :obstacle(obstacle) => "{quote(obstacle.culprit)} {explain(obstacle).finding}"
   }
 }

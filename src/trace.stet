@@ -1,7 +1,9 @@
 // Follows one path as execve would, from each script to its interpreter, without running anything.
 import file_details
 import system
+import unix
 import ./chain { Obstacle, Step, Trace }
+import ./elf { Machine }
 import ./formats
 import ./search
 import ./shebang { Shebang }
@@ -24,7 +26,7 @@ fn follow(path: Str, edit steps: List<Step>) {
       fail Obstacle { culprit: file.path, problem: :bad_interpreter_line(e) }
     }
 
-    some(found) = line else return check_binary(file.path, head)
+    some(found) = line else return follow_binary(file.path, head, edit steps)
     steps.push(:script(file.path, found))
     interpreter = find_interpreter(file.path, found, edit steps)
     scripts.push(file)
@@ -55,10 +57,47 @@ fn carriage_return(script: Str, line: Shebang) -> Obstacle {
   Obstacle { culprit: script, problem: :carriage_return(line.interpreter, is_last) }
 }
 
-fn check_binary(path: Str, head: [u8]) {
-  if not head.starts_with("\u{7f}ELF") {
+fn follow_binary(path: Str, head: [u8], edit steps: List<Step>) {
+  if not elf.is_elf(head) {
     fail Obstacle { culprit: path, problem: :wrong_format(formats.recognize(head)) }
   }
+
+  header = elf.parse_header(head) catch flaw { fail bad_elf(path, flaw) }
+  if host_machine() is some(host) and host.number != header.machine {
+    obstacle = Obstacle { culprit: path, problem: :wrong_machine(header.machine, host) }
+    if not host.may_emulate(header.machine) { fail obstacle }
+    steps.push(:obstacle(obstacle))  // The kernel's errno will show whether it got past this.
+  }
+
+  loader = read_loader_path(path, header) catch elf.Flaw(flaw) { fail bad_elf(path, flaw) }
+  steps.push(:binary(path, loader))
+  if loader is some(named) { check_loader(named, path, header.machine, edit steps) }
+}
+
+fn read_loader_path(path: Str, header: elf.Header) -> Text? {
+  span = try header.find_loader(read_bytes(path, header.table.at, header.table.size))
+  elf.loader_path(span, read_bytes(path, span.at, span.size))
+}
+
+fn check_loader(loader: Str, program: Str, machine: u16, edit steps: List<Step>) {
+  file = walk.find_executable(loader, edit steps) catch obstacle {
+    if obstacle.problem is not :missing { fail obstacle }
+    fail Obstacle { culprit: loader, problem: :missing_loader(program) }
+  }
+
+  head = read_bytes(file.path, 0, shebang.head_bytes)
+  is_usable = (elf.parse_header(head).machine == machine) catch _ { false }
+  if not is_usable {
+    fail Obstacle { culprit: file.path, problem: :bad_loader(program) }
+  }
+}
+
+fn bad_elf(path: Str, flaw: elf.Flaw) -> Obstacle {
+  Obstacle { culprit: path, problem: :bad_elf(flaw) }
+}
+
+fn host_machine() -> Machine? {
+  if Process.uname(:machine) is :ok(name) { Machine.from_name(name) } else { none }
 }
 
 // Returns fewer than `size` bytes if the file ends first.
