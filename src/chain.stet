@@ -5,8 +5,9 @@ import ./errno { Errno }
 import ./formats { Format }
 import ./shebang { LineError, Shebang }
 
-// The steps from one path, in the order that the kernel takes them.
-pub data Trace { path: Text, steps: List<Step> }
+// The steps from one path, in the order that the kernel takes them. `files` has the executable
+// files that were reached: the command's own, and then any interpreters and loader.
+pub data Trace { path: Text, steps: List<Step> = [], files: List<Text> = [] }
 
 pub fn Trace.obstacles(self) -> List<Obstacle> {
   @steps.filter_map(step => if step is :obstacle(obstacle) { obstacle } else { none })
@@ -44,6 +45,8 @@ pub type Problem =
   | wrong_machine(built_for: u16, host: Machine)
   | missing_loader(program: Text)
   | bad_loader(program: Text)
+  | argument_too_long(position: Int, bytes: Int, limit: Int)
+  | arguments_too_large(position: Int, total_bytes: Int, limit: Int)
   | unexamined(reason: Text)  // The trace couldn't look, which says nothing about the kernel.
 
 // The likeliest reason that a name wasn't found on PATH.
@@ -77,6 +80,7 @@ fn Problem.errnos(self) -> List<Errno> {
     :not_folder => [:not_folder]
     :closed_folder(_) | :not_regular(_) | :not_executable(_) => [:denied]
     :name_too_long | :path_too_long => [:name_too_long]
+    :argument_too_long(_, _, _) | :arguments_too_large(_, _, _) => [:too_big]
 
     // If the file ends at its #!, the kernel tries the empty name, which is the working folder.
     :bad_interpreter_line(:no_interpreter) => [:bad_format, :denied]

@@ -1,5 +1,7 @@
 // Gathers what can be found out about a command that didn't start.
+import ./arguments
 import ./chain { Clue, Obstacle, Trace }
+import ./errno { Errno }
 import ./search
 import ./trace { trace }
 import ./walk
@@ -9,14 +11,26 @@ import ./walk
 // - `suspects` are the obstacles in that path's way. Another path's can't have stopped the launch.
 pub data Evidence { traces: List<Trace> = [], tried: Text? = none, suspects: List<Obstacle> = [] }
 
-pub fn gather(name: Str, take tried: Text?) -> Evidence {
-  traces = search.candidates(name).map(trace)
+// The first of `words` is the command's name, and `errno` is why it was refused.
+pub fn gather(words: [Text], take tried: Text?, errno: Int) -> Evidence {
+  name = words[0]
+  traces = search.candidates(name).map(path => examine(path, words, errno))
   suspects: List<Obstacle> = match traces.first_where(found => found.path == tried) {
     some(found) => found.obstacles()
     none => [not_found(name, traces)]
   }
 
   Evidence { traces, tried, suspects }
+}
+
+fn examine(path: Str, words: [Text], errno: Int) -> Trace {
+  var found = trace(path)
+  if found.files.is_empty() { return found }
+  if errno == Errno.too_big.number and arguments.find_oversized(words, found) is some(obstacle) {
+    found.steps.push(:obstacle(obstacle))
+  }
+
+  found
 }
 
 fn not_found(name: Str, traces: [Trace]) -> Obstacle {

@@ -8,13 +8,26 @@ import ./shebang
 import ./trace
 import ./walk
 
+const preview_bytes = 40
+
 // - `finding` follows the culprit's name, and says what's wrong with it.
 // - `detail` has any further sentences about the cause.
 // - `command` is a line for bash that carries out `repair`.
 pub data Explanation { finding: Text, detail: Text? = none, repair: Text, command: Text? = none }
 
+// An argument may be huge, and the same as others, so it's named by its position.
+pub fn name_culprit(obstacle: Obstacle) -> Text {
+  match obstacle.problem {
+    :argument_too_long(position, _, _) | :arguments_too_large(position, _, _) => {
+      preview = obstacle.culprit.first_bytes(preview_bytes)
+      "argument {position} ({quote(preview)}{if preview == obstacle.culprit { "" } else { "..." }})"
+    }
+    else => quote(obstacle.culprit)
+  }
+}
+
 pub fn explain(obstacle: Obstacle) -> Explanation {
-  culprit = quote(obstacle.culprit)
+  culprit = name_culprit(obstacle)
   match obstacle.problem {
     :empty_name => Explanation {
       finding: "is an empty name",
@@ -123,6 +136,18 @@ pub fn explain(obstacle: Obstacle) -> Explanation {
       finding: "is not a loader that {quote(program)} can use",
       detail: "A loader has to be an intact ELF file for the same machine.",
       repair: "Install the C library that has this loader again.",
+    }
+    :argument_too_long(_, bytes, limit) => Explanation {
+      finding: "is too long",
+      detail: "It has {bytes.with_commas()} bytes, and the limit for one is {limit.with_commas()}.",
+      repair: "Pass that data in a file, or on standard input.",
+    }
+    :arguments_too_large(_, total, limit) => Explanation {
+      finding: "is the first that does not fit",
+      detail: "The arguments and the environment take {total.with_commas()} bytes, "
+        + "and the limit is {limit.with_commas()}.",
+      repair: "Remove at least {(total - limit).with_commas()} of those bytes, "
+        + "or run the command in batches with xargs.",
     }
     :unexamined(reason) => Explanation {
       finding: "could not be examined: {reason}",

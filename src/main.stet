@@ -1,6 +1,7 @@
 // whystart COMMAND [ARGUMENT...]
 import cli
 import io
+import ./arguments
 import ./errno { Errno }
 import ./evidence { Evidence }
 import ./launch { Outcome }
@@ -9,18 +10,40 @@ import ./search
 import ./verdict
 
 // Launches a command and, if it doesn't start, names the obstacle and suggests a repair.
-data Options { command: cli.Setting, arguments: cli.Rest }
+data Options {
+  args_from: cli.FileOrDash?,  // add the arguments in FILE, each of which ends with a NUL
+  command: cli.Setting,
+  rest: cli.Rest,
+}
 
-Options is cli.Cli { command as "COMMAND", arguments as "ARGUMENT" }
+Options is cli.Cli {
+  args_from as "--args-from FILE", command as "COMMAND", rest as "ARGUMENT"
+}
 
-fn run(name: Str, arguments: [Text]) -> u8 {
+// Returns the command's name, and then its arguments.
+fn command_line(options: Options) -> List<Text> {
+  var words: List<Text> = [options.command.text()]
+  words.append(options.rest.texts())
+  if options.args_from is some(file) {
+    words.append(arguments.split(io.reader_or_stdin(file.path()).read_all()))
+  }
+
+  words
+}
+
+fn run(words: [Text]) -> u8 {
+  name = words[0]
   chosen = search.choose(name)
   outcome: Outcome = match chosen {
-    some(path) => launch.launch(path, name, arguments)
+    some(path) => launch.launch(path, name, words[1..])
     none => :refused(Errno.no_entry.number)
   }
 
-  found = if outcome is :refused(_) { evidence.gather(name, chosen) } else { Evidence {} }
+  found = match outcome {
+    :refused(errno) => evidence.gather(words, chosen, errno)
+    :started(_) | :uncertain(_) => Evidence {}
+  }
+
   decision = verdict.judge(outcome, found.suspects)
   for line in report.render(name, decision, found) { io.print_error(line) }
   launch.end_like(outcome)
@@ -33,5 +56,9 @@ fn main() -> u8 {
     return verdict.launcher_failed
   }
 
-  run(options.command.text(), options.arguments.texts())
+  words = command_line(options) catch e {
+    return io.report(verdict.launcher_failed, "whystart: can't read the arguments: {e}")
+  }
+
+  run(words)
 }

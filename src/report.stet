@@ -2,7 +2,7 @@
 import unix
 import ./chain { Obstacle, Step }
 import ./evidence { Evidence }
-import ./explain { explain }
+import ./explain { explain, name_culprit }
 import ./launch { Ending }
 import ./quoting { quote }
 import ./search
@@ -66,13 +66,13 @@ fn describe_step(step: Step) -> Text {
     }
     :binary(path, some(loader)) => "{quote(path)} is a program whose loader is {quote(loader)}"
     :binary(path, none) => "{quote(path)} is a static program"
-    :obstacle(obstacle) => "{quote(obstacle.culprit)} {explain(obstacle).finding}"
+    :obstacle(obstacle) => "{name_culprit(obstacle)} {explain(obstacle).finding}"
   }
 }
 
 fn diagnosis_lines(obstacle: Obstacle) -> List<Text> {
   explanation = explain(obstacle)
-  var lines: List<Text> = ["cause: {quote(obstacle.culprit)} {explanation.finding}."]
+  var lines: List<Text> = ["cause: {name_culprit(obstacle)} {explanation.finding}."]
   if explanation.detail is some(detail) { lines.push("  {detail}") }
   lines.push("repair: {explanation.repair}")
   if explanation.command is some(command) { lines.push("  {command}") }

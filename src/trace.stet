@@ -2,7 +2,7 @@
 import file_details
 import system
 import unix
-import ./chain { Obstacle, Step, Trace }
+import ./chain { Obstacle, Trace }
 import ./elf { Machine }
 import ./formats
 import ./search
@@ -13,22 +13,28 @@ import ./walk { Place }
 pub const max_scripts = 5
 
 pub fn trace(path: Str) -> Trace {
-  var steps = List<Step>()
-  follow(path, edit steps) catch obstacle { steps.push(:obstacle(obstacle)) }
-  Trace { path, steps }
+  var found = Trace { path }
+  follow(path, edit found) catch obstacle { found.steps.push(:obstacle(obstacle)) }
+  found
 }
 
-fn follow(path: Str, edit steps: List<Step>) {
-  var file = walk.find_executable(path, edit steps), scripts = List<Place>()
+fn open_executable(path: Str, edit found: Trace) -> Place {
+  file = walk.find_executable(path, edit found.steps)
+  found.files.push(file.path)
+  file
+}
+
+fn follow(path: Str, edit found: Trace) {
+  var file = open_executable(path, edit found), scripts = List<Place>()
   loop {
     head = read_bytes(file.path, 0, shebang.head_bytes)
-    line = shebang.parse(head) catch e {
+    parsed = shebang.parse(head) catch e {
       fail Obstacle { culprit: file.path, problem: :bad_interpreter_line(e) }
     }
 
-    some(found) = line else return follow_binary(file.path, head, edit steps)
-    steps.push(:script(file.path, found))
-    interpreter = find_interpreter(file.path, found, edit steps)
+    line = parsed else return follow_binary(file.path, head, edit found)
+    found.steps.push(:script(file.path, line))
+    interpreter = find_interpreter(file.path, line, edit found)
     scripts.push(file)
     if scripts.any(script => script.metadata.is_same_file(interpreter.metadata)) {
       fail Obstacle { culprit: file.path, problem: :interpreter_loop(interpreter.path) }
@@ -42,8 +48,8 @@ fn follow(path: Str, edit steps: List<Step>) {
   }
 }
 
-fn find_interpreter(script: Str, line: Shebang, edit steps: List<Step>) -> Place {
-  walk.find_executable(line.interpreter, edit steps) catch obstacle {
+fn find_interpreter(script: Str, line: Shebang, edit found: Trace) -> Place {
+  open_executable(line.interpreter, edit found) catch obstacle {
     if obstacle.problem is not :missing { fail obstacle }
     if walk.last_name(obstacle.culprit).has('\r') { fail carriage_return(script, line) }
     namesake = search.find_executable(walk.last_name(line.interpreter))
@@ -57,7 +63,7 @@ fn carriage_return(script: Str, line: Shebang) -> Obstacle {
   Obstacle { culprit: script, problem: :carriage_return(line.interpreter, is_last) }
 }
 
-fn follow_binary(path: Str, head: [u8], edit steps: List<Step>) {
+fn follow_binary(path: Str, head: [u8], edit found: Trace) {
   if not elf.is_elf(head) {
     fail Obstacle { culprit: path, problem: :wrong_format(formats.recognize(head)) }
   }
@@ -66,12 +72,12 @@ fn follow_binary(path: Str, head: [u8], edit steps: List<Step>) {
   if host_machine() is some(host) and host.number != header.machine {
     obstacle = Obstacle { culprit: path, problem: :wrong_machine(header.machine, host) }
     if not host.may_emulate(header.machine) { fail obstacle }
-    steps.push(:obstacle(obstacle))  // The kernel's errno will show whether it got past this.
+    found.steps.push(:obstacle(obstacle))  // The kernel's errno will show whether it got past this.
   }
 
   loader = read_loader_path(path, header) catch elf.Flaw(flaw) { fail bad_elf(path, flaw) }
-  steps.push(:binary(path, loader))
-  if loader is some(named) { check_loader(named, path, header.machine, edit steps) }
+  found.steps.push(:binary(path, loader))
+  if loader is some(named) { check_loader(named, path, header.machine, edit found) }
 }
 
 fn read_loader_path(path: Str, header: elf.Header) -> Text? {
@@ -79,8 +85,8 @@ fn read_loader_path(path: Str, header: elf.Header) -> Text? {
   elf.loader_path(span, read_bytes(path, span.at, span.size))
 }
 
-fn check_loader(loader: Str, program: Str, machine: u16, edit steps: List<Step>) {
-  file = walk.find_executable(loader, edit steps) catch obstacle {
+fn check_loader(loader: Str, program: Str, machine: u16, edit found: Trace) {
+  file = open_executable(loader, edit found) catch obstacle {
     if obstacle.problem is not :missing { fail obstacle }
     fail Obstacle { culprit: loader, problem: :missing_loader(program) }
   }
