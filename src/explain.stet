@@ -75,6 +75,12 @@ pub fn explain(obstacle: Obstacle) -> Explanation {
     :not_executable(permissions) => {
       explain_denial("is a file that you may not execute", culprit, permissions)
     }
+    :noexec_mount(mount_point) => Explanation {
+      finding: "is on a mount that forbids programs",
+      detail: "{quote(mount_point)} is mounted with noexec.",
+      repair: "Copy the file to another mount, or have root run:",
+      command: "mount -o remount,exec {quote(mount_point)}",
+    }
     :carriage_return(interpreter, ends_line) => Explanation {
       finding: "has a carriage return in its #! line",
       detail: "The return is taken as part of the name, so the search is for {quote(interpreter)}.",

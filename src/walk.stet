@@ -3,6 +3,7 @@ import file_details
 import system
 import unix { Metadata }
 import ./chain { Class, Obstacle, Permissions, Problem, Step }
+import ./mounts
 
 // These limits are Linux's.
 pub const max_links = 40
@@ -18,11 +19,11 @@ pub data Place { path: Text, metadata: Metadata }
 pub fn find_executable(path: Str, edit steps: List<Step>) -> Place {
   place = resolve(path, edit steps)
   if place.metadata.kind != :file { fail obstacle(place.path, :not_regular(place.metadata.kind)) }
-  if is_denied(place.path) {
-    fail obstacle(place.path, :not_executable(permissions(place)))
-  }
-
-  place
+  if not is_denied(place.path) { return place }
+  fail obstacle(place.path, match mounts.find_noexec_mount(place.path) {
+    some(mount_point) => :noexec_mount(mount_point)
+    none => :not_executable(permissions(place))
+  })
 }
 
 // Asks the kernel directly, so that a launch doesn't depend on this module's imitation of it.

@@ -1,5 +1,5 @@
 import system { FakeDisk }
-import unix { FakeProcess }
+import unix { FakeProcess, FileIdentity }
 import ./fixtures { link, put, set_mode }
 
 with Fs, Disk, FileInfo, FileControl = FakeDisk.new(), Process = FakeProcess.new()
@@ -83,4 +83,12 @@ test "a failing disk isn't taken for a missing file" {
   put("tool", "")
   FileInfo.stat.answer_next(:failed(:other))
   expect find("tool") fails Obstacle { problem: :unexamined(_), .. }
+}
+
+test "a mount that forbids programs is named, since no chmod would help" {
+  put("tool", "")
+  Fs.files["/proc/self/mountinfo"] = copy "7 1 8:1 / /here rw,noexec - ext4 /dev/sda1 rw\n".bytes
+  FileInfo.check_access.answer_next(:failed(:denied))
+  FileInfo.id_of.answer_next(:ok(FileIdentity { mount: 7, created: none }))
+  expect find("tool") fails Obstacle { culprit: "./tool", problem: :noexec_mount("/here") }
 }
