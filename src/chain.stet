@@ -36,6 +36,7 @@ pub type Problem =
   | not_regular(system.FileKind)
   | not_executable(Permissions)
   | noexec_mount(mount_point: Text)
+  | open_for_writing
   | carriage_return(interpreter: Text, ends_line: Bool)
   | missing_interpreter(script: Text, namesake: Text?)  // PATH may have one of the same name.
   | bad_interpreter_line(LineError)
@@ -79,6 +80,7 @@ fn Problem.errnos(self) -> List<Errno> {
     :carriage_return(_, _) | :missing_interpreter(_, _) | :missing_loader(_) => [:no_entry]
     :link_loop | :too_many_links | :interpreter_loop(_) | :too_many_scripts => [:too_deep]
     :not_folder => [:not_folder]
+    :open_for_writing => [:text_busy]
     :closed_folder(_) | :not_regular(_) | :not_executable(_) | :noexec_mount(_) => [:denied]
     :name_too_long | :path_too_long => [:name_too_long]
     :argument_too_long(_, _, _) | :arguments_too_large(_, _, _) => [:too_big]

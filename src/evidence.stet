@@ -1,4 +1,6 @@
 // Gathers what can be found out about a command that didn't start.
+import io
+import system
 import ./arguments
 import ./chain { Clue, Obstacle, Trace }
 import ./errno { Errno }
@@ -26,11 +28,25 @@ pub fn gather(words: [Text], take tried: Text?, errno: Int) -> Evidence {
 fn examine(path: Str, words: [Text], errno: Int) -> Trace {
   var found = trace(path)
   if found.files.is_empty() { return found }
-  if errno == Errno.too_big.number and arguments.find_oversized(words, found) is some(obstacle) {
-    found.steps.push(:obstacle(obstacle))
+  obstacle: Obstacle? = if errno == Errno.too_big.number {
+    arguments.find_oversized(words, found)
+  } else if errno == Errno.text_busy.number {
+    find_written(found.files).map(file => Obstacle { culprit: file, problem: :open_for_writing })
+  } else {
+    none
   }
 
+  if obstacle is some(extra) { found.steps.push(:obstacle(extra)) }
   found
+}
+
+// Returns the first of `files` that is open for writing. Linux won't tell that of another user's
+// file, but the errno does if there's only one file.
+fn find_written(files: [Text]) -> Text? {
+  files.first_where(file => {
+    is_written: Bool? = io.is_open_for_writing(system.any_path(file)) catch _ { none }
+    is_written else (files.size == 1)
+  })
 }
 
 fn not_found(name: Str, traces: [Trace]) -> Obstacle {

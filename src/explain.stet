@@ -81,6 +81,12 @@ pub fn explain(obstacle: Obstacle) -> Explanation {
       repair: "Copy the file to another mount, or have root run:",
       command: "mount -o remount,exec {quote(mount_point)}",
     }
+    :open_for_writing => Explanation {
+      finding: "is open for writing",
+      detail: "Linux won't run a file that may be changing.",
+      repair: "Wait until the writer has closed it. To see which process that is:",
+      command: "fuser -v {culprit}",
+    }
     :carriage_return(interpreter, ends_line) => Explanation {
       finding: "has a carriage return in its #! line",
       detail: "The return is taken as part of the name, so the search is for {quote(interpreter)}.",

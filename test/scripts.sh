@@ -60,3 +60,11 @@ if can_close_folders; then
   expect_cause 127 unknown ./outer
   expect_report './inner could not be examined'
 fi
+
+# Of the files in a chain, the one that's being written is named.
+cp /bin/true busy
+program waiting '#!./busy\n'
+if ! ./waiting 3>> busy 2> /dev/null; then  # A few versions of Linux allow this.
+  expect_cause 126 './busy is open for writing' ./waiting 3>> busy
+  expect_cause 126 './waiting is open for writing' ./waiting 3>> waiting
+fi
