@@ -13,6 +13,12 @@ pub fn Trace.obstacles(self) -> List<Obstacle> {
   @steps.filter_map(step => if step is :obstacle(obstacle) { obstacle } else { none })
 }
 
+// Returns the script whose interpreter is the program that really runs, with its #! line.
+pub fn Trace.last_script(self) -> (Text, Shebang)? {
+  :script(path, line) = try @steps.last_where(step => step is :script(_, _)) else return none
+  (path, line)
+}
+
 pub type Step =
   | link(path: Text, target: Text)
   | script(path: Text, Shebang)
@@ -39,6 +45,7 @@ pub type Problem =
   | open_for_writing
   | carriage_return(interpreter: Text, ends_line: Bool)
   | missing_interpreter(script: Text, namesake: Text?)  // PATH may have one of the same name.
+  | unsplit_words(argument: Text)
   | bad_interpreter_line(LineError)
   | interpreter_loop(interpreter: Text)
   | too_many_scripts
@@ -76,7 +83,7 @@ pub fn Problem.explains(self, errno: Int) -> Bool {
 
 fn Problem.errnos(self) -> List<Errno> {
   match self {
-    :empty_name | :not_on_path(_) | :missing | :broken_link(_, _) => [:no_entry]
+    :empty_name | :not_on_path(_) | :missing | :broken_link(_, _) | :unsplit_words(_) => [:no_entry]
     :carriage_return(_, _) | :missing_interpreter(_, _) | :missing_loader(_) => [:no_entry]
     :link_loop | :too_many_links | :interpreter_loop(_) | :too_many_scripts => [:too_deep]
     :not_folder => [:not_folder]

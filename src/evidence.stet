@@ -8,10 +8,16 @@ import ./search
 import ./trace { trace }
 import ./walk
 
+// - `name` is the command that was asked for.
 // - `traces` has one for each path that the name may stand for.
 // - `tried` is the path that was launched, if there was any to launch.
 // - `suspects` are the obstacles in that path's way. Another path's can't have stopped the launch.
-pub data Evidence { traces: List<Trace> = [], tried: Text? = none, suspects: List<Obstacle> = [] }
+pub data Evidence {
+  name: Text,
+  traces: List<Trace> = [],
+  tried: Text? = none,
+  suspects: List<Obstacle> = [],
+}
 
 // The first of `words` is the command's name, and `errno` is why it was refused.
 pub fn gather(words: [Text], take tried: Text?, errno: Int) -> Evidence {
@@ -22,7 +28,7 @@ pub fn gather(words: [Text], take tried: Text?, errno: Int) -> Evidence {
     none => [not_found(name, traces)]
   }
 
-  Evidence { traces, tried, suspects }
+  Evidence { name, traces, tried, suspects }
 }
 
 fn examine(path: Str, words: [Text], errno: Int) -> Trace {

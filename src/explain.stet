@@ -102,6 +102,12 @@ pub fn explain(obstacle: Obstacle) -> Explanation {
         "Install it, or put the full path of an installed interpreter in that line."
       },
     }
+    :unsplit_words(argument) => Explanation {
+      finding: "gives env {quote(argument)} as one name",
+      detail: "Linux passes all that follows the interpreter as a single argument.",
+      repair: "Have env split it:",
+      command: sed(`1s/env/env -S/`, culprit),
+    }
     :bad_interpreter_line(:no_interpreter) => Explanation {
       finding: "has a #! line that names no interpreter",
       repair: "Put the interpreter's path after the #!, as in #!/bin/sh.",

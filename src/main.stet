@@ -2,11 +2,14 @@
 import cli
 import io
 import ./arguments
+import ./chain { Trace }
+import ./env_line
 import ./errno { Errno }
 import ./evidence { Evidence }
 import ./launch { Outcome }
 import ./report
 import ./search
+import ./trace { trace }
 import ./verdict
 
 // Launches a command and, if it doesn't start, names the obstacle and suggests a repair.
@@ -34,6 +37,8 @@ fn command_line(options: Options) -> List<Text> {
 fn run(words: [Text]) -> u8 {
   name = words[0]
   chosen = search.choose(name)
+  preview = chosen.map(path => trace(path)) else Trace { path: name }
+  foreseen = env_line.foresee(preview)
   outcome: Outcome = match chosen {
     some(path) => launch.launch(path, name, words[1..])
     none => :refused(Errno.no_entry.number)
@@ -41,11 +46,11 @@ fn run(words: [Text]) -> u8 {
 
   found = match outcome {
     :refused(errno) => evidence.gather(words, chosen, errno)
-    :started(_) | :uncertain(_) => Evidence {}
+    :started(_) | :uncertain(_) => foreseen else Evidence { name }
   }
 
   decision = verdict.judge(outcome, found.suspects)
-  for line in report.render(name, decision, found) { io.print_error(line) }
+  for line in report.render(name, decision, preview, found) { io.print_error(line) }
   launch.end_like(outcome)
   decision.exit_code()
 }

@@ -1,6 +1,6 @@
 // Lays out what the launcher prints.
 import unix
-import ./chain { Obstacle, Step }
+import ./chain { Obstacle, Step, Trace }
 import ./evidence { Evidence }
 import ./explain { explain, name_culprit }
 import ./launch { Ending }
@@ -8,19 +8,28 @@ import ./quoting { quote }
 import ./search
 import ./verdict { Verdict }
 
-// Returns no lines for a command that ran and succeeded.
-pub fn render(name: Str, verdict: Verdict, evidence: Evidence) -> List<Text> {
+// Returns no lines for a command that ran and succeeded. `preview` is the trace that was made
+// before the launch.
+pub fn render(name: Str, verdict: Verdict, preview: Trace, evidence: Evidence) -> List<Text> {
   subject = "whystart: {quote(name)}"
   match verdict {
     :ran(:exited(0)) => []
-    :ran(ending) => ["{subject} started, and then {describe_ending(ending)}"]
+    :ran(ending) => {
+      ["{subject} started, and then {describe_ending(ending)}"] + carriage_return_lines(preview)
+    }
+    :stopped_in_env(code, obstacle) => {
+      ["{subject} started, but only as far as env, which exited with code {code}", "chain:"]
+        + step_lines(preview, "  ")
+        + ["  env looks for {quote(evidence.name)}"]
+        + candidate_lines(evidence)
+        + diagnosis_lines(obstacle)
+    }
     :blocked(errno, obstacle) => {
-      [refusal_line(subject, errno)]
-        + chain_lines(name, evidence)
+      refusal_lines(subject, errno, evidence)
         + diagnosis_lines(obstacle)
         + alternative_lines(evidence)
     }
-    :unexplained(errno) => [refusal_line(subject, errno)] + chain_lines(name, evidence) + [
+    :unexplained(errno) => refusal_lines(subject, errno, evidence) + [
       "cause: unknown. Nothing that could be examined explains this error.",
       "repair: None is known. Check the system's log, its limits and any security policy.",
     ]
@@ -28,26 +37,35 @@ pub fn render(name: Str, verdict: Verdict, evidence: Evidence) -> List<Text> {
   }
 }
 
-fn refusal_line(subject: Str, errno: Int) -> Text {
+fn refusal_lines(subject: Str, errno: Int, evidence: Evidence) -> List<Text> {
   error = unix.SystemError { number: errno }
-  "{subject} did not start: {error} ({error.name() else "errno {errno}"})"
+  headline = "{subject} did not start: {error} ({error.name() else "errno {errno}"})"
+  if evidence.traces.is_empty() { return [headline] }
+  [headline, "chain:"] + candidate_lines(evidence)
 }
 
-fn chain_lines(name: Str, evidence: Evidence) -> List<Text> {
-  if evidence.traces.is_empty() { return [] }
-  var lines: List<Text> = ["chain:"]
-  for trace in evidence.traces {
+fn candidate_lines(evidence: Evidence) -> List<Text> {
+  evidence.traces.flat_map(trace => {
     is_tried = trace.path == evidence.tried
-    has_heading = search.is_searched(name) and (is_tried or trace.steps.size > 1)
-    if has_heading {
-      lines.push("  {quote(trace.path)}{if is_tried { " (tried)" } else { "" }}:")
+    if search.is_searched(evidence.name) and (is_tried or trace.steps.size > 1) {
+      ["  {quote(trace.path)}{if is_tried { " (tried)" } else { "" }}:"] + step_lines(trace, "    ")
+    } else {
+      step_lines(trace, "  ")
     }
+  })
+}
 
-    indent = if has_heading { "    " } else { "  " }
-    for step in trace.steps { lines.push("{indent}{describe_step(step)}") }
-  }
+fn step_lines(trace: Trace, indent: Str) -> List<Text> {
+  trace.steps.map(step => "{indent}{describe_step(step)}")
+}
 
-  lines
+// Some interpreters reject such an argument and others don't mind, so this isn't called a cause.
+fn carriage_return_lines(preview: Trace) -> List<Text> {
+  (script, line) = preview.last_script() else return []
+  if line.argument?.ends_with("\r") != true { return [] }
+  [
+    "note: The #! line of {quote(script)} ends in a carriage return, which its interpreter was given.",
+  ]
 }
 
 // Points out a working copy of the command that the broken one hides.

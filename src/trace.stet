@@ -51,16 +51,20 @@ fn follow(path: Str, edit found: Trace) {
 fn find_interpreter(script: Str, line: Shebang, edit found: Trace) -> Place {
   open_executable(line.interpreter, edit found) catch obstacle {
     if obstacle.problem is not :missing { fail obstacle }
-    if walk.last_name(obstacle.culprit).has('\r') { fail carriage_return(script, line) }
+    if walk.last_name(obstacle.culprit).has('\r') {
+      fail carriage_return(script, line.interpreter, line.argument is none)
+    }
+
     namesake = search.find_executable(walk.last_name(line.interpreter))
     fail Obstacle { culprit: line.interpreter, problem: :missing_interpreter(script, namesake) }
   }
 }
 
-fn carriage_return(script: Str, line: Shebang) -> Obstacle {
+// `name` is the word of the script's #! line that has the return in it.
+pub fn carriage_return(script: Str, name: Str, is_last_word: Bool) -> Obstacle {
   // A file with no line feeds is all one line to the kernel, so more text follows the first return.
-  is_last = line.argument is none and not line.interpreter.trim_end().has('\r')
-  Obstacle { culprit: script, problem: :carriage_return(line.interpreter, is_last) }
+  ends_line = is_last_word and not name.trim_end().has('\r')
+  Obstacle { culprit: script, problem: :carriage_return(name, ends_line) }
 }
 
 fn follow_binary(path: Str, head: [u8], edit found: Trace) {

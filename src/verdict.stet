@@ -11,14 +11,20 @@ const not_found: u8 = 127
 
 pub type Verdict =
   | ran(Ending)
+  | stopped_in_env(code: u8, Obstacle)
   | blocked(errno: Int, Obstacle)
   | unexplained(errno: Int)
   | uncertain(system.FsError)
 
 // A trace only imitates the kernel, and files can change under it. So what it found are suspects,
 // and one is blamed only if it would give the errno that the kernel really gave.
+//
+// If the command started, the only suspects are those that were foreseen for env.
 pub fn judge(outcome: Outcome, suspects: [Obstacle]) -> Verdict {
   match outcome {
+    :started(:exited(code)) if code is 126 | 127 and suspects.first() is some(obstacle) => {
+      :stopped_in_env(code, obstacle)
+    }
     :started(ending) => :ran(ending)
     :refused(errno) => match suspects.first_where(suspect => suspect.problem.explains(errno)) {
       some(obstacle) => :blocked(errno, obstacle)
@@ -30,7 +36,7 @@ pub fn judge(outcome: Outcome, suspects: [Obstacle]) -> Verdict {
 
 pub fn Verdict.exit_code(self) -> u8 {
   match self {
-    :ran(:exited(code)) => code
+    :ran(:exited(code)) | :stopped_in_env(code, _) => code
     :ran(:killed(signal)) => u8(128 + signal)
     :blocked(errno, _) | :unexplained(errno) => {
       if errno == Errno.no_entry.number { not_found } else { cannot_start }

@@ -1,0 +1,56 @@
+// Foresees the failure of a script that begins with #!/usr/bin/env NAME. The kernel starts env
+// without complaint, so no errno ever tells of an obstacle in NAME's way.
+import ./chain { Obstacle, Trace }
+import ./errno { Errno }
+import ./evidence { Evidence }
+import ./search
+import ./shebang { Shebang }
+import ./trace
+
+// Returns the evidence if env is sure to find nothing that it can start. Call it before the launch,
+// so that a script which runs and removes its own interpreter isn't taken for one that never ran.
+pub fn foresee(preview: Trace) -> Evidence? {
+  if not preview.obstacles().is_empty() { return none }
+  (script, line) = try preview.last_script()
+  name = try wanted_name(line)
+
+  // Unlike a shell, env goes on to the next candidate when one fails.
+  if not search.candidates(name).all(path => stops_env(trace.trace(path))) { return none }
+  var found = evidence.gather([name], search.choose(name), Errno.no_entry.number)
+  if found.suspects is [Obstacle { problem: :not_on_path(_) | :missing, .. }] {
+    if name.has('\r') {
+      found.suspects = [trace.carriage_return(script, name, true)]
+    } else if name.words().count() > 1 {
+      found.suspects = [Obstacle { culprit: script, problem: :unsplit_words(name) }]
+    }
+  }
+
+  found
+}
+
+// Returns the command that the line has env run. It's none for any line that this can't be sure of,
+// such as one that sets PATH.
+fn wanted_name(line: Shebang) -> Text? {
+  if line.interpreter != "/usr/bin/env" and line.interpreter != "/bin/env" { return none }
+  argument = try line.argument
+  if argument.strip_prefix("-S") is some(words) {
+    first = try words.words().first()
+    return if is_operand(first) and not words.has('\r') and first.find_in(special) is none {
+      first
+    } else {
+      none
+    }
+  }
+
+  if is_operand(argument) { argument } else { none }
+}
+
+const special = ascii_set(`$\'"#`)  // These have a meaning after -S.
+
+fn is_operand(word: Str) -> Bool { not word.starts_with("-") and not word.has('=') }
+
+// A file in no known format doesn't stop env, which hands it to a shell.
+fn stops_env(found: Trace) -> Bool {
+  obstacle = found.obstacles().first() else return false
+  obstacle.problem is not :unexamined(_) and not obstacle.problem.explains(Errno.bad_format.number)
+}

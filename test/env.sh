@@ -1,0 +1,46 @@
+#!/bin/bash
+# Scripts that the kernel starts, but that may get no further than their #! line.
+set -eu
+. "$(dirname "$0")/helpers.sh"
+
+mkdir first second
+PATH=$PWD/first:$PWD/second:/usr/bin:/bin
+
+expect_only_its_exit_code() {
+  expect_exit "$1" "$PROGRAM" "$2"
+  [ "$(tail -n 1 err)" = "whystart: $2 started, and then exited with code $1" ] || fail 'said more'
+}
+
+program windows '#!/usr/bin/env sh\r\nexit 0\r\n'
+expect_cause 127 './windows has a carriage return in its #! line' ./windows
+expect_report './windows started, but only as far as env, which exited with code 127'
+expect_repair_works ./windows
+
+program unsplit '#!/usr/bin/env sh -e\n'
+expect_cause 127 "./unsplit gives env 'sh -e' as one name" ./unsplit
+expect_repair_works ./unsplit
+
+program job '#!/usr/bin/env -S lang -x\nexit 127\n'
+expect_cause 127 'lang was not found on PATH' ./job
+printf '#!/bin/sh\n' > first/lang
+expect_cause 126 "$(pwd -P)/first/lang is a file that you may not execute" ./job
+
+# Here env gets past a broken candidate, so the 127 is the interpreter's own.
+program first/lang '#!/no/such/sh\n'
+program second/lang '#!/bin/sh\nexit 127\n'
+expect_only_its_exit_code 127 ./job
+
+# Here it hands a file with no #! line to a shell.
+program second/lang 'exit 127\n'
+expect_only_its_exit_code 127 ./job
+
+# And here the interpreter is only missing after it has run.
+program second/lang '#!/bin/sh\nrm "$0"\nexit 127\n'
+expect_only_its_exit_code 127 ./job
+[ ! -e second/lang ]
+
+# The shell starts, and then rejects its argument.
+program strict '#!/bin/sh -e\r\nexit 0\r\n'
+expect_exit 2 "$PROGRAM" ./strict
+expect_report './strict started, and then exited with code 2'
+expect_report 'note: The #! line of ./strict ends in a carriage return'
