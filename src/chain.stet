@@ -96,8 +96,9 @@ fn Problem.errnos(self) -> List<Errno> {
     :bad_interpreter_line(:no_interpreter) => [:bad_format, :denied]
     :bad_interpreter_line(:cut_off) | :wrong_format(_) | :wrong_machine(_, _) => [:bad_format]
 
-    // Some reads that come up short are reported as EIO.
-    :bad_elf(:damaged) => [:bad_format, :io_error]
+    // A read of the loader's path gives EIO if it comes up short, and EINVAL at a negative offset.
+    :bad_elf(:damaged) => [:bad_format, :io_error, :invalid]
+    :bad_elf(:empty_loader) => [:denied]
     :bad_elf(:object_file | :core_dump) => [:bad_format]
     :bad_loader(_) => [:bad_library, :io_error]
     :unexamined(_) => []

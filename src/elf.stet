@@ -6,7 +6,7 @@ const magic = "\u{7f}ELF"
 const max_table_bytes = 65_536  // This limit is Linux's.
 const loader_segment = 3        // PT_INTERP
 
-pub type Flaw = object_file | core_dump | damaged
+pub type Flaw = object_file | core_dump | empty_loader | damaged
 
 // `number` is the header's e_machine. A 64-bit host's name here is the one that uname gives.
 pub table Machine | number: u16 | title: Str {
@@ -71,6 +71,7 @@ pub fn Header.find_loader(self, table: [u8]) -> Span? {
 // `stored` has the bytes that were read at `span`.
 pub fn loader_path(span: Span, stored: [u8]) -> Text {
   if stored.size != span.size or stored.last() != 0 { fail Flaw.damaged }
+  if stored[0] == 0 { fail Flaw.empty_loader }
   system.decode_file_name(stored.cut(0).0)
 }
 

@@ -7,6 +7,7 @@ pub table Errno | number: Int {
   bad_format    | 8   // ENOEXEC
   denied        | 13  // EACCES
   not_folder    | 20  // ENOTDIR
+  invalid       | 22  // EINVAL
   text_busy     | 26  // ETXTBSY
   name_too_long | 36  // ENAMETOOLONG
   too_deep      | 40  // ELOOP

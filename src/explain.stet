@@ -136,6 +136,10 @@ pub fn explain(obstacle: Obstacle) -> Explanation {
       finding: "is a core dump, and not a program",
       repair: "Open it in a debugger, or run the program that left it.",
     }
+    :bad_elf(:empty_loader) => Explanation {
+      finding: "asks for a loader whose path is empty",
+      repair: "Link it again, with a path for --dynamic-linker.",
+    }
     :bad_elf(:damaged) => Explanation {
       finding: "is a damaged or incomplete program",
       detail: "Its ELF headers are invalid, or the file ends in the middle of them.",

@@ -43,3 +43,12 @@ for size in 10 100 $((${loader%%:*} + 3)); do
   chmod +x partial
   expect_cause 126 './partial is a damaged or incomplete program' ./partial
 done
+
+changed_copy nameless "${loader%%:*}" '\0'
+expect_cause 126 './nameless asks for a loader whose path is empty' ./nameless
+
+# In a 64-bit file whose second segment is the loader's path, this makes its offset negative.
+if [ "$(od -An -j 120 -N 4 -tu4 /bin/true)" -eq 3 ]; then
+  changed_copy negative 135 '\xff'
+  expect_cause 126 './negative is a damaged or incomplete program' ./negative
+fi
