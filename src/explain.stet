@@ -9,6 +9,7 @@ import ./trace
 import ./walk
 
 const preview_bytes = 40
+const relative_interpreter = " Linux looks for it in the working folder, and not on PATH."
 
 // - `finding` follows the culprit's name, and says what's wrong with it.
 // - `detail` has any further sentences about the cause.
@@ -55,7 +56,7 @@ pub fn explain(obstacle: Obstacle) -> Explanation {
     :not_folder => Explanation {
       finding: "is not a folder",
       detail: "The path has a slash after it.",
-      repair: "Correct the path, or put a folder in place of {culprit}.",
+      repair: "Correct the path, or the link or #! line that it came from.",
     }
     :closed_folder(permissions) => {
       explain_denial("is a folder that you may not enter", culprit, permissions)
@@ -95,7 +96,8 @@ pub fn explain(obstacle: Obstacle) -> Explanation {
     }
     :missing_interpreter(script, namesake) => Explanation {
       finding: "does not exist",
-      detail: "It is the interpreter that the #! line of {quote(script)} names.",
+      detail: "It is the interpreter that the #! line of {quote(script)} names."
+        + if obstacle.culprit.starts_with("/") { "" } else { relative_interpreter },
       repair: if namesake is some(path) {
         "PATH has {quote(path)}, so the line could be #!/usr/bin/env {quote(walk.last_name(path))}"
       } else {

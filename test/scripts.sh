@@ -42,6 +42,10 @@ program outer '#!./inner\n'
 expect_cause 127 '/no/such/python does not exist' ./outer
 expect_report 'the #! line of ./inner names'
 
+program relative '#!sh\n'
+expect_cause 127 'sh does not exist' ./relative
+expect_report 'in the working folder, and not on PATH'
+
 program ping '#!./pong\n'
 program pong '#!./ping\n'
 expect_cause 126 './pong closes a loop of interpreters' ./ping
