@@ -49,6 +49,9 @@ fn check_sizes(words: [Text], other_bytes: Int, limits: Limits) -> Obstacle? {
 
 // Returns the position of the first cost that takes the running total above `room`.
 fn first_overflow(costs: [Int], room: Int) -> Size? {
+  claim if result is some(first) { first < costs.size and costs[..first + 1].sum() > room }
+  claim every at in 0..(result else costs.size) { costs[..at + 1].sum() <= room }
+
   var total = 0
   for position, cost in costs {
     total += cost

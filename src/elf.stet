@@ -38,6 +38,8 @@ pub fn is_elf(head: [u8]) -> Bool { head.starts_with(magic) }
 
 // `head` is the start of a file.
 pub fn parse_header(head: [u8]) -> Header {
+  claim never panics
+
   if not is_elf(head) { fail Flaw.damaged }
   layout = Layout { is_64_bit: head.get(4) == 2, is_big_endian: head.get(5) == 2 }
   match layout.read(head, 16, 2) {
@@ -57,6 +59,8 @@ pub fn parse_header(head: [u8]) -> Header {
 // Returns where the loader's path is stored, or none for a static program. `table` has the bytes
 // that the header's `table` spans.
 pub fn Header.find_loader(self, table: [u8]) -> Span? {
+  claim never panics
+
   if table.size != @table.size { fail Flaw.damaged }
   for entry in table.chunks(@layout.entry_size()) {
     if @layout.read(entry, 0, 4) != loader_segment { continue }
@@ -70,6 +74,8 @@ pub fn Header.find_loader(self, table: [u8]) -> Span? {
 
 // `stored` has the bytes that were read at `span`.
 pub fn loader_path(span: Span, stored: [u8]) -> Text {
+  claim never panics
+
   if stored.size != span.size or stored.last() != 0 { fail Flaw.damaged }
   if stored[0] == 0 { fail Flaw.empty_loader }
   system.decode_file_name(stored.cut(0).0)

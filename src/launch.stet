@@ -18,6 +18,11 @@ const relayed_signals: List<unix.SignalKind> = [:term, :hup, :int, :quit, :usr1,
 
 // Runs the file at `path` to its end. `name` is what the command sees as its own name.
 pub fn launch(path: Str, name: Str, arguments: [Text]) -> Outcome {
+  claim (result is :started(_)) == (exec.start returned :started(_))
+  claim if result is :started(:exited(code)) {
+    last exec.wait_for_end returned :exited(status) and status == code
+  }
+
   sockets.receive_signals(relayed_signals, signals => {
     FileInfo.forget_causes()
     match exec.start(exec.any_program(path, arguments), start_options(name)) {

@@ -1,5 +1,6 @@
 // whystart COMMAND [ARGUMENT...]
 import cli
+import exec
 import io
 import ./arguments
 import ./chain { Trace }
@@ -35,6 +36,18 @@ fn command_line(options: Options) -> List<Text> {
 }
 
 fn run(words: [Text]) -> u8 {
+  // The report is about a command that started exactly when one did.
+  claim before report.render(_, told, _, _) {
+    (told is :ran(_) | :stopped_in_env(_, _)) == (exec.start returned :started(_))
+  }
+
+  // The command's exit code is passed on, and no other way of ending looks like success.
+  claim every launch.launch(_, _, _) returned outcome {
+    if outcome is :started(:exited(code)) { result == code }
+  }
+
+  claim if result == 0 { launch.launch returned :started(:exited(0)) }
+
   name = words[0]
   chosen = search.choose(name)
   preview = chosen.map(path => trace(path)) else Trace { path: name }
@@ -56,6 +69,10 @@ fn run(words: [Text]) -> u8 {
 }
 
 fn main() -> u8 {
+  // The command is launched at most once.
+  claim Exec.spawn.calls.size <= 1
+  claim Exec.replace never called
+
   options = cli.read<Options>("whystart") catch e {
     _ = cli.report(e)
     return verdict.launcher_failed

@@ -14,6 +14,8 @@ pub type LineError = no_interpreter | cut_off
 
 // `head` is the start of a file. Returns none if that isn't a script.
 pub fn parse(head: [u8]) -> Shebang? {
+  claim never panics
+
   rest = try head.first_items(head_bytes).strip_prefix("#!")
   end = rest.find_where(byte => byte is '\n' | 0) else rest.size
   start = rest[..end].skip(0, blanks)

@@ -21,6 +21,26 @@ pub type Verdict =
 //
 // If the command started, the only suspects are those that were foreseen for env.
 pub fn judge(outcome: Outcome, suspects: [Obstacle]) -> Verdict {
+  // No exit code turns a start into a failure to start, and env is only blamed on evidence.
+  claim (result is :ran(_) | :stopped_in_env(_, _)) == (outcome is :started(_))
+  claim if result is :ran(ending) { outcome == :started(ending) }
+  claim if result is :stopped_in_env(code, obstacle) {
+    outcome == :started(:exited(code)) and code is 126 | 127 and suspects.has(obstacle)
+  }
+
+  // What's blamed was found, and agrees with the kernel. The cause is unknown only if nothing does.
+  claim if outcome is :refused(_) { result is :blocked(_, _) | :unexplained(_) }
+  claim if result is :blocked(errno, obstacle) {
+    outcome == :refused(errno) and suspects.has(obstacle) and obstacle.problem.explains(errno)
+  }
+
+  claim if result is :unexplained(errno) {
+    outcome == :refused(errno) and every suspect in suspects { not suspect.problem.explains(errno) }
+  }
+
+  // A file that couldn't be examined is never accused.
+  claim if result is :blocked(_, obstacle) { obstacle.problem is not :unexamined(_) }
+
   match outcome {
     :started(:exited(code)) if code is 126 | 127 and suspects.first() is some(obstacle) => {
       :stopped_in_env(code, obstacle)
