@@ -16,3 +16,23 @@
 5. My command gets the arguments, variables and streams that I gave, byte for byte.
 6. The launcher changes no file. A repair is only suggested.
 7. No file name can forge a line of the report, or run as code when I paste a repair.
+
+## Other rules
+- The first executable file on PATH is launched, as in a shell. If it fails, no later one is tried.
+- With no executable file on PATH, the first file or link of that name is tried, and then anything
+  else of that name. If there's nothing, nothing is launched, and the error is given as ENOENT, even
+  if a folder couldn't be searched. The report then names that folder.
+- An empty entry of PATH is the working folder, a `~` in one isn't expanded, and an unset PATH is
+  `/bin:/usr/bin`. Shell builtins, functions and aliases aren't commands.
+- A file with no `#!` line isn't handed to a shell, since that would be a second launch.
+- Only the first obstacle is diagnosed, so a repair may uncover another.
+- A program whose loader starts but can't find a shared library has started. The loader says why.
+- Only /usr/bin/env and /bin/env are looked through, one level deep, and only with a plain name or
+  `-S` and a plain name.
+- Arguments from `--args-from` come after those on the command line. The command's name is argument 0.
+- SIGTERM, SIGHUP, SIGUSR1 and SIGUSR2 are passed on to the command. So are SIGINT and SIGQUIT, unless
+  a standard stream is a terminal, which sends them to the command itself. If the launcher is
+  killed, so is the command.
+- If the command dies of SIGINT, SIGTERM or SIGHUP, the launcher ends by the same signal.
+- The runtime doesn't pass on ambient capabilities or an ignored SIGPIPE, nor a variable whose name
+  begins with `STET_` and has a slash in it.
