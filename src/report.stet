@@ -63,9 +63,7 @@ fn step_lines(trace: Trace, indent: Str) -> List<Text> {
 fn carriage_return_lines(preview: Trace) -> List<Text> {
   (script, line) = preview.last_script() else return []
   if line.argument?.ends_with("\r") != true { return [] }
-  [
-    "note: The #! line of {quote(script)} ends in a carriage return, which its interpreter was given.",
-  ]
+  ["note: The #! line of {quote(script)} ends in a carriage return, which is passed on."]
 }
 
 // Points out a working copy of the command that the broken one hides.

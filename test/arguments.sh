@@ -17,7 +17,7 @@ expect_exit 0 "$PROGRAM" --args-from one true first
 letters $((longest + 1)) > one
 expect_cause 126 "argument 2 ($(letters 40)...) is too long" --args-from one true first
 
-# The report says how many bytes to remove. With one fewer it still fails, and with that many it runs.
+# The report says how many bytes to remove. It still fails with one fewer, and then runs.
 program inner '#!/bin/true -x\n'
 program outer '#!./inner some words\n'
 for stack_kb in 400 8192 65536; do

@@ -48,6 +48,6 @@ fi
 can_close_folders() {
   mkdir -p -m 600 closed.probe
   "${as_ordinary_user[@]}" test ! -x closed.probe && return
-  echo "the cases with closed folders were left out, since modes don't bind this user" > "$SKIP_FILE"
+  echo "closed folders weren't tried, since modes don't bind this user" > "$SKIP_FILE"
   return 1
 }

@@ -1,7 +1,7 @@
 #!/usr/bin/env python3
 """Launches random paths in random trees, and compares each report with the real kernel's answer.
 
-Every file here can be read, so no cause may be unknown, and what's said of a culprit has to be true.
+Every file can be read, so no cause may be unknown, and what's said of a culprit has to be true.
 """
 import collections
 import errno

@@ -32,7 +32,7 @@ expect_exit 127 "$PROGRAM" ./absent
 expect_report './absent did not start'
 
 # A signal for the launcher reaches the command, which may handle it.
-program patient '#!/bin/sh\ntrap "exit 9" TERM\nkill $PPID\nfor i in $(seq 200); do sleep 0.1; done\n'
+program patient '#!/bin/sh\ntrap "exit 9" TERM\nkill $PPID\nfor i in $(seq 99); do sleep .1; done\n'
 expect_exit 9 "$PROGRAM" ./patient
 expect_exit 143 "$PROGRAM" /bin/sh -c 'kill $PPID; exec sleep 20'
 expect_report 'started, and then was killed by SIGTERM'
