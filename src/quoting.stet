@@ -19,7 +19,8 @@ fn is_hidden(char: Char) -> Bool {
     or Int(char) is 0xa0 | 0xad | 0x2000..=0x200f | 0x202f | 0x205f..=0x2064 | 0x3000 | 0xfeff
 }
 
-// Returns the inside of a `$'…'` string.
+// Returns the inside of a `$'…'` string. It has no quote mark, not even after a backslash, since a
+// shell that lacks such strings, as dash does, would end the word there and run the rest.
 fn escaped(name: Str) -> Text {
   var text = ""
   for char in name.chars {
@@ -27,7 +28,8 @@ fn escaped(name: Str) -> Text {
       '\r' => text.add(`\r`)
       '\n' => text.add(`\n`)
       '\t' => text.add(`\t`)
-      '\\' | '\'' => text.add("\\{char}")
+      '\\' => text.add(`\\`)
+      '\'' => text.add(`\x27`)
       else => if is_hidden(char) {
         for byte in system.raw_name_bytes("{char}") { text.add("\\x{Int(byte).hex(2)}") }
       } else {

@@ -6,7 +6,7 @@ expect quote("") == "''"
 expect quote("~/my café") == "'~/my café'"
 expect quote("it's $(here)") == `'it'\''s $(here)'`
 expect quote("/bin/sh\r") == `$'/bin/sh\r'`
-expect quote("a'\\\n") == `$'a\'\\\n'`
+expect quote("a'\\\n") == `$'a\x27\\\n'`
 expect quote("sh\u{a0}-e") == `$'sh\xc2\xa0-e'`
 expect quote(system.decode_file_name([0x1b, 0xff, 'a'])) == `$'\x1b\xffa'`
 

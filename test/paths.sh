@@ -46,6 +46,12 @@ for name in plain -R "it's \$(touch planted)" $'two\nlines\r\xff\e[2J\\'; do
   expect_exit 126 "$PROGRAM" "./$name"
   expect_repair_works "./$name"
 done
+
+# A shell that has no $'…' may not find the file, but it mustn't run part of the name.
+name=$'\'; touch planted #\n'
+: > "$name"
+expect_exit 126 "$PROGRAM" "./$name"
+sh -c "$(tail -n 1 err)" 2> /dev/null || true
 [ ! -e planted ]
 
 if can_close_folders; then
