@@ -56,7 +56,7 @@ pub type Problem =
   | bad_loader(program: Text)
   | argument_too_long(position: Int, bytes: Int, limit: Int)
   | arguments_too_large(position: Int, total_bytes: Int, limit: Int)
-  | unexamined(reason: Text)  // The trace couldn't look, which says nothing about the kernel.
+  | unexamined(system.FsError)  // The trace couldn't look, which says nothing about the kernel.
 
 // The likeliest reason that a name wasn't found on PATH.
 pub type Clue =

@@ -3,7 +3,7 @@ import system
 import ./chain { Clue, Obstacle, Permissions }
 import ./elf { Machine }
 import ./formats { Format }
-import ./quoting { quote }
+import ./quoting { is_one_line, quote }
 import ./shebang
 import ./trace
 import ./walk
@@ -16,8 +16,17 @@ const relative_interpreter = " Linux looks for it in the working folder, and not
 // - `command` is a line for bash that carries out `repair`.
 pub data Explanation { finding: Text, detail: Text? = none, repair: Text, command: Text? = none }
 
+pub spec fn Explanation.has_whole_lines(self) -> Bool {
+  is_one_line(@finding)
+    and is_one_line(@repair)
+    and (if @detail is some(detail) { is_one_line(detail) })
+    and (if @command is some(command) { is_one_line(command) })
+}
+
 // An argument may be huge, and the same as others, so it's named by its position.
 pub fn name_culprit(obstacle: Obstacle) -> Text {
+  claim is_one_line(result)
+
   match obstacle.problem {
     :argument_too_long(position, _, _) | :arguments_too_large(position, _, _) => {
       preview = obstacle.culprit.first_bytes(preview_bytes)
@@ -28,6 +37,8 @@ pub fn name_culprit(obstacle: Obstacle) -> Text {
 }
 
 pub fn explain(obstacle: Obstacle) -> Explanation {
+  claim result.has_whole_lines()
+
   culprit = name_culprit(obstacle)
   match obstacle.problem {
     :empty_name => Explanation {
@@ -181,6 +192,8 @@ pub fn explain(obstacle: Obstacle) -> Explanation {
 }
 
 fn explain_not_on_path(name: Str, clue: Clue) -> Explanation {
+  claim result.has_whole_lines()
+
   finding = "was not found on PATH"
   match clue {
     :carriage_return => Explanation {
@@ -219,8 +232,10 @@ fn explain_not_on_path(name: Str, clue: Clue) -> Explanation {
 }
 
 fn explain_denial(finding: Str, culprit: Str, permissions: Permissions) -> Explanation {
+  claim if is_one_line(finding) and is_one_line(culprit) { result.has_whole_lines() }
+
   Permissions { mode, owner, class } = permissions
-  detail = "Its mode is {mode.to_radix(8, 3)}, and it belongs to user {owner}."
+  detail = "Its mode is {octal(mode)}, and it belongs to user {owner}."
   if (mode & class.execute_bit) != 0 {
     return Explanation {
       finding,
@@ -239,6 +254,8 @@ fn explain_denial(finding: Str, culprit: Str, permissions: Permissions) -> Expla
 }
 
 fn explain_format(format: Format, culprit: Str) -> Explanation {
+  claim if is_one_line(culprit) { result.has_whole_lines() }
+
   replace_it = "Get a build of the program for Linux."
   match format {
     :empty => Explanation { finding: "is empty", repair: "Copy, download or build it again." }
@@ -268,7 +285,15 @@ fn explain_format(format: Format, culprit: Str) -> Explanation {
 
 fn sed(script: Str, culprit: Str) -> Text { "sed -i '{script}' {culprit}" }
 
+fn octal(mode: Int) -> Text {
+  claim is_one_line(result)
+
+  mode.to_radix(8, 3)
+}
+
 fn describe_machine(number: u16) -> Text {
+  claim is_one_line(result)
+
   Machine.all.first_where(machine => machine.number == number)?.title else "machine type {number}"
 }
 

@@ -5,8 +5,15 @@ const plain_bytes = ascii_set_where(c => {
   c is 'a'..='z' | 'A'..='Z' | '0'..='9' | '/' | '.' | '_' | '-' | '+' | ',' | ':' | '@'
 })
 
+// Whether these bytes have no ASCII control, such as a line break or the start of an escape code.
+pub spec fn is_one_line(bytes: [u8]) -> Bool {
+  every byte in bytes { byte >= 0x20 and byte != 0x7f }
+}
+
 // Returns `name`, which is in `decode_file_name`'s form, as one shell word.
 pub fn quote(name: Str) -> Text {
+  claim is_one_line(result)
+
   if not name.is_empty() and name.bytes.all(byte => plain_bytes.has(byte)) { return name }
   if name.char_list().any(is_hidden) { return "$'{escaped(name)}'" }
   "'{name.replace("'", `'\''`)}'"
@@ -22,6 +29,8 @@ fn is_hidden(char: Char) -> Bool {
 // Returns the inside of a `$'…'` string. It has no quote mark, not even after a backslash, since a
 // shell that lacks such strings, as dash does, would end the word there and run the rest.
 fn escaped(name: Str) -> Text {
+  claim is_one_line(result)
+
   var text = ""
   for char in name.chars {
     match char {

@@ -4,13 +4,20 @@ import ./chain { Obstacle, Step, Trace }
 import ./evidence { Evidence }
 import ./explain { explain, name_culprit }
 import ./launch { Ending }
-import ./quoting { quote }
+import ./quoting { is_one_line, quote }
 import ./search
 import ./verdict { Verdict }
+
+spec fn are_whole(lines: [Text]) -> Bool {
+  every line in lines { is_one_line(line) }
+}
 
 // Returns no lines for a command that ran and succeeded. `preview` is the trace that was made
 // before the launch.
 pub fn render(name: Str, verdict: Verdict, preview: Trace, evidence: Evidence) -> List<Text> {
+  // No name can add a line. This fails for any name that isn't quoted, wherever it's put.
+  claim are_whole(result)
+
   subject = "whystart: {quote(name)}"
   match verdict {
     :ran(:exited(0)) => []
@@ -38,6 +45,8 @@ pub fn render(name: Str, verdict: Verdict, preview: Trace, evidence: Evidence) -
 }
 
 fn refusal_lines(subject: Str, errno: Int, evidence: Evidence) -> List<Text> {
+  claim if is_one_line(subject) { are_whole(result) }
+
   error = unix.SystemError { number: errno }
   headline = "{subject} did not start: {error} ({error.name() else "errno {errno}"})"
   if evidence.traces.is_empty() { return [headline] }
@@ -45,6 +54,8 @@ fn refusal_lines(subject: Str, errno: Int, evidence: Evidence) -> List<Text> {
 }
 
 fn candidate_lines(evidence: Evidence) -> List<Text> {
+  claim are_whole(result)
+
   evidence.traces.flat_map(trace => {
     is_tried = trace.path == evidence.tried
     if search.is_searched(evidence.name) and (is_tried or trace.steps.size > 1) {
@@ -56,11 +67,15 @@ fn candidate_lines(evidence: Evidence) -> List<Text> {
 }
 
 fn step_lines(trace: Trace, indent: Str) -> List<Text> {
+  claim if is_one_line(indent) { are_whole(result) }
+
   trace.steps.map(step => "{indent}{describe_step(step)}")
 }
 
 // Some interpreters reject such an argument and others don't mind, so this isn't called a cause.
 fn carriage_return_lines(preview: Trace) -> List<Text> {
+  claim are_whole(result)
+
   (script, line) = preview.last_script() else return []
   if line.argument?.ends_with("\r") != true { return [] }
   ["note: The #! line of {quote(script)} ends in a carriage return, which is passed on."]
@@ -68,12 +83,16 @@ fn carriage_return_lines(preview: Trace) -> List<Text> {
 
 // Points out a working copy of the command that the broken one hides.
 fn alternative_lines(evidence: Evidence) -> List<Text> {
+  claim are_whole(result)
+
   clear = evidence.traces.first_where(trace => trace.obstacles().is_empty()) else return []
   if clear.path == evidence.tried { return [] }
   ["note: Nothing was found in the way of {quote(clear.path)}, which is also on PATH."]
 }
 
 fn describe_step(step: Step) -> Text {
+  claim is_one_line(result)
+
   match step {
     :link(path, target) => "{quote(path)} is a link to {quote(target)}"
     :script(path, line) => {
@@ -87,6 +106,8 @@ fn describe_step(step: Step) -> Text {
 }
 
 fn diagnosis_lines(obstacle: Obstacle) -> List<Text> {
+  claim are_whole(result)
+
   explanation = explain(obstacle)
   var lines: List<Text> = ["cause: {name_culprit(obstacle)} {explanation.finding}."]
   if explanation.detail is some(detail) { lines.push("  {detail}") }
@@ -96,6 +117,8 @@ fn diagnosis_lines(obstacle: Obstacle) -> List<Text> {
 }
 
 fn describe_ending(ending: Ending) -> Text {
+  claim is_one_line(result)
+
   match ending {
     :exited(code) => "exited with code {code}"
     :killed(number) => if unix.SignalKind.of_number(number) is some(signal) {

@@ -114,7 +114,7 @@ fn host_machine() -> Machine? {
 fn read_bytes(path: Str, at: Size, size: Size) -> List<u8> {
   var bytes = List.filled(size, u8(0))
   count = file_details.open_regular_file(system.any_path(path)).read_at(at, edit bytes) catch e {
-    fail Obstacle { culprit: path, problem: :unexamined("{e.reason}") }
+    fail Obstacle { culprit: path, problem: :unexamined(e.reason) }
   }
 
   bytes.truncate(count)

@@ -103,14 +103,14 @@ fn look_in(folder: Place, name: Str) -> Place {
     :failed(:invalid) if system.raw_name_bytes(name).size > max_name_bytes => {
       fail obstacle(path, :name_too_long)
     }
-    :failed(reason) => fail obstacle(path, :unexamined("{reason}"))
+    :failed(reason) => fail obstacle(path, :unexamined(reason))
   }
 }
 
 fn start_at(path: Str) -> Place {
   match FileInfo.stat(:path(system.any_path(path)), true) {
     :ok(metadata) => Place { path, metadata }
-    :failed(reason) => fail obstacle(path, :unexamined("{reason}"))
+    :failed(reason) => fail obstacle(path, :unexamined(reason))
   }
 }
 
