@@ -8,6 +8,7 @@ import ./env_line
 import ./errno { Errno }
 import ./evidence { Evidence }
 import ./launch { Outcome }
+import ./quoting { is_one_line, quote }
 import ./report
 import ./search
 import ./trace { trace }
@@ -40,6 +41,19 @@ fn run(words: [Text]) -> u8 {
   claim before report.render(_, told, _, _) {
     (told is :ran(_) | :stopped_in_env(_, _)) == (exec.start returned :started(_))
   }
+
+  // So is what's printed. Its first line says "started" exactly then, and no name can add a line.
+  claim before io.print_error(line) {
+    is_one_line(line)
+      and if io.print_error.calls.size == 0 {
+        report.says(line, quote(words[0]), "started") == (exec.start returned :started(_))
+          and report.says(line, quote(words[0]), "did not start")
+            == (launch.launch never called or launch.launch returned :refused(_))
+      }
+  }
+
+  // Only a success goes unreported.
+  claim io.print_error called or launch.launch returned :started(:exited(0))
 
   // The command's exit code is passed on, and no other way of ending looks like success.
   claim every launch.launch(_, _, _) returned outcome {

@@ -12,11 +12,28 @@ spec fn are_whole(lines: [Text]) -> Bool {
   every line in lines { is_one_line(line) }
 }
 
+// Whether `line` is a headline that says this of the command.
+pub spec fn says(line: [u8], quoted_name: [u8], news: [u8]) -> Bool {
+  line.starts_with("whystart: ".bytes + quoted_name + [' '] + news)
+}
+
 // Returns no lines for a command that ran and succeeded. `preview` is the trace that was made
 // before the launch.
 pub fn render(name: Str, verdict: Verdict, preview: Trace, evidence: Evidence) -> List<Text> {
   // No name can add a line. This fails for any name that isn't quoted, wherever it's put.
   claim are_whole(result)
+
+  // The first line gives the verdict, and only a success goes unreported.
+  claim result.is_empty() == (verdict is :ran(:exited(0)))
+  claim if result.first() is some(first) {
+    match verdict {
+      :ran(:exited(code)) => says(first, quote(name), "started, and then exited with code {code}")
+      :ran(:killed(_)) => says(first, quote(name), "started, and then was killed")
+      :stopped_in_env(_, _) => says(first, quote(name), "started, but only as far as env")
+      :blocked(_, _) | :unexplained(_) => says(first, quote(name), "did not start")
+      :uncertain(_) => says(first, quote(name), "may or may not have started")
+    }
+  }
 
   subject = "whystart: {quote(name)}"
   match verdict {
