@@ -45,7 +45,8 @@ fn wanted_name(line: Shebang) -> Text? {
   if is_operand(argument) { argument } else { none }
 }
 
-const special = ascii_set(`$\'"#`)  // These have a meaning after -S.
+// These have a meaning after -S. The last is a vertical tab, which splits words for env alone.
+const special = ascii_set("$\\'\"#\u{b}")
 
 fn is_operand(word: Str) -> Bool { not word.starts_with("-") and not word.has('=') }
 

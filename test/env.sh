@@ -39,6 +39,21 @@ program second/lang '#!/bin/sh\nrm "$0"\nexit 127\n'
 expect_only_its_exit_code 127 ./job
 [ ! -e second/lang ]
 
+# Whatever byte is in the line, and wherever, env isn't blamed once the interpreter has run. A line
+# with no command would have env run the script for ever, but it takes this name for a variable.
+program first/lang '#!/bin/sh\necho ran\nexit 127\n'
+runs=0
+for byte in $(printf '\\%03o ' {0..127} 133 160); do
+  for words in "lang${byte}x" "${byte}lang" "-S lang${byte}x" "-S ${byte}lang" "-S ${byte}x lang"; do
+    program odd= "#!/usr/bin/env $words\n"
+    "$PROGRAM" ./odd= > out 2> err || true
+    [ "$(< out)" = ran ] || continue
+    runs=$((runs + 1))
+    expect_report 'started, and then exited with code 127'
+  done
+done
+[ $runs -ge 10 ]
+
 # The shell starts, and then rejects its argument.
 program strict '#!/bin/sh -e\r\nexit 0\r\n'
 expect_exit 2 "$PROGRAM" ./strict
