@@ -10,13 +10,35 @@ import ./trace
 // Returns the evidence if env is sure to find nothing that it can start. Call it before the launch,
 // so that a script which runs and removes its own interpreter isn't taken for one that never ran.
 pub fn foresee(preview: Trace) -> Evidence? {
+  // Each place in which env may look was traced, and has something in the way.
+  claim if result is some(found) {
+    any search.candidates(sought) returned paths {
+      sought == found.name
+        and found.traces.size == paths.size
+        and every at, path in paths { found.traces[at].path == path }
+    }
+  }
+
+  claim if result is some(found) {
+    every each in found.traces { stops_env(each) }
+  }
+
   if not preview.obstacles().is_empty() { return none }
   (script, line) = try preview.last_script()
   name = try wanted_name(line)
 
   // Unlike a shell, env goes on to the next candidate when one fails.
-  if not search.candidates(name).all(path => stops_env(trace.trace(path))) { return none }
-  var found = evidence.gather([name], search.choose(name), Errno.no_entry.number)
+  candidates = search.candidates(name)
+  var traces = List<Trace>()
+  for at, path in candidates {
+    invariant traces.size == at and every done in 0..at { traces[done].path == candidates[done] }
+
+    traced = trace.trace(path)
+    if not stops_env(traced) { return none }
+    traces.push(traced)
+  }
+
+  var found = evidence.of_traces(name, traces, search.choose(name))
   if found.suspects is [Obstacle { problem: :not_on_path(_) | :missing, .. }] {
     if name.has('\r') {
       found.suspects = [trace.carriage_return(script, name, true)]
@@ -52,6 +74,13 @@ fn is_operand(word: Str) -> Bool { not word.starts_with("-") and not word.has('=
 
 // A file in no known format doesn't stop env, which hands it to a shell.
 fn stops_env(found: Trace) -> Bool {
+  // Doubt never counts, and nor does a file that a shell or an emulator might run.
+  claim if result {
+    found.obstacles().first() is some(first)
+      and first.problem is not :unexamined(_) | :wrong_format(_) | :bad_interpreter_line(_)
+      and first.problem is not :wrong_machine(_, _) | :bad_elf(:damaged | :object_file | :core_dump)
+  }
+
   obstacle = found.obstacles().first() else return false
   obstacle.problem is not :unexamined(_) and not obstacle.problem.explains(Errno.bad_format.number)
 }

@@ -22,7 +22,17 @@ pub data Evidence {
 // The first of `words` is the command's name, and `errno` is why it was refused.
 pub fn gather(words: [Text], take tried: Text?, errno: Int) -> Evidence {
   name = words[0]
-  traces = search.candidates(name).map(path => examine(path, words, errno))
+  of_traces(name, search.candidates(name).map(path => examine(path, words, errno)), tried)
+}
+
+pub fn of_traces(name: Str, take traces: List<Trace>, take tried: Text?) -> Evidence {
+  claim result.name == name and result.traces == traces and result.tried == tried
+
+  // Once a path has been tried, no other path's obstacle is a suspect.
+  claim if any found in traces { found.path == tried } {
+    any found in traces { found.path == tried and result.suspects == found.obstacles() }
+  }
+
   suspects: List<Obstacle> = match traces.first_where(found => found.path == tried) {
     some(found) => found.obstacles()
     none => [not_found(name, traces)]

@@ -52,6 +52,14 @@ fn run(words: [Text]) -> u8 {
       }
   }
 
+  // Env is blamed only for an obstacle that was foreseen, and that was before the launch.
+  claim before env_line.foresee(_) { launch.launch never called }
+  claim before report.render(_, told, _, _) {
+    if told is :stopped_in_env(_, obstacle) {
+      any env_line.foresee(_) returned seen { seen is some(held) and held.suspects.has(obstacle) }
+    }
+  }
+
   // Only a success goes unreported.
   claim io.print_error called or launch.launch returned :started(:exited(0))
 

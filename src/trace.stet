@@ -13,6 +13,8 @@ import ./walk { Place }
 pub const max_scripts = 5
 
 pub fn trace(path: Str) -> Trace {
+  claim result.path == path
+
   var found = Trace { path }
   follow(path, edit found) catch obstacle { found.steps.push(:obstacle(obstacle)) }
   found
