@@ -1,15 +1,19 @@
 #!/usr/bin/env python3
 """Launches random paths in random trees, and compares each report with the real kernel's answer.
 
-Every file can be read, so no cause may be unknown, and what's said of a culprit has to be true.
+Every file can be read, so no cause may be unknown, and what's said of a culprit has to be true. The
+culprit also has to be where the kernel stopped. A model says where that is, and the kernel confirms
+it: the errno is the model's, and a tripwire that's put in that place goes off.
 """
 import collections
 import errno
 import os
 import random
 import re
-import shutil
 import subprocess
+
+import model
+from support import PROGRAM, remove_tree
 
 NAMES = ["a", "b", "c", "d"]
 
@@ -68,10 +72,69 @@ FINDINGS = {
 }
 
 
+def refusal_of(path):
+    return errno_of(lambda: subprocess.run([path], capture_output=True))
+
+
+def trips(path, place):
+    """Whether the kernel looks at `place` on its way along `path`."""
+    if os.path.lexists(place):
+        os.rename(place, place + ".aside")
+    os.symlink("x" * 256, place)
+    refusal = refusal_of(path)
+    os.remove(place)
+    if os.path.lexists(place + ".aside"):
+        os.rename(place + ".aside", place)
+    return refusal == errno.ENAMETOOLONG
+
+
+def named(pattern, report):
+    """Returns the path that stands at the pattern's {}."""
+    found = re.search(pattern.format(r"(\S+)"), report, re.MULTILINE)
+    assert found, f"expected {pattern} in\n{report}"
+    return found[1].strip("$'").replace("\\r", "\r")
+
+
+def real(path):
+    """Returns the path with no links in it, but for its last name."""
+    folder, name = os.path.split(path)
+    return os.path.normpath(os.path.join(os.path.realpath(folder), name))
+
+
+def check_cause(path, report):
+    """Checks that the report blames what stops `path`, and returns its finding."""
+    stop = model.find_stop(path)
+    assert stop and stop.errno == refusal_of(path), f"the model is wrong about\n{report}"
+    if stop.at.startswith(os.getcwd() + "/"):  # Nothing outside the tree may be touched.
+        assert trips(path, stop.at), f"the kernel doesn't reach {stop.at}"
+
+    culprit = named("^cause: {} ", report)
+    said = re.search(r"^cause: \S+ (.*)", report, re.MULTILINE)[1]
+    finding = next((known for known in FINDINGS if said.startswith(known)), None)
+    assert finding and FINDINGS[finding](culprit), report
+
+    # A missing name is put down to the link or the line that asked for it.
+    if stop.errno != errno.ENOENT:
+        is_exact = real(culprit) in (stop.loop or [stop.at])
+    elif stop.link:
+        absent = named("but {} does not exist", report)
+        is_exact = (real(culprit), real(absent)) == (stop.link, stop.at)
+    elif stop.asker and stop.at.endswith("\r"):
+        sought = named(r"search is for {}\.$", report)
+        is_exact = (real(culprit), sought) == (stop.asker, stop.asked)
+    elif stop.asker:
+        asker = named("line of {} names", report)
+        is_exact = (real(asker), culprit) == (stop.asker, stop.asked)
+    else:
+        is_exact = real(culprit) == stop.at
+    assert is_exact, f"the kernel stopped at {stop.at}, but the report is\n{report}"
+    return finding
+
+
 def check(path):
     """Returns the finding, or None if the command started."""
-    refusal = errno_of(lambda: subprocess.run([path]))
-    result = subprocess.run([os.environ["PROGRAM"], path], capture_output=True, text=True)
+    refusal = refusal_of(path)
+    result = subprocess.run([PROGRAM, path], capture_output=True, text=True)
     report = result.stderr
     if refusal is None:
         assert (result.returncode, report) == (0, ""), report
@@ -79,11 +142,7 @@ def check(path):
 
     assert result.returncode == (127 if refusal == errno.ENOENT else 126), report
     assert report.splitlines()[0].endswith(f"({errno.errorcode[refusal]})"), report
-    culprit, said = re.search(r"^cause: (\S+) (.*)", report, re.MULTILINE).groups()
-    culprit = culprit.strip("$'").replace("\\r", "\r")
-    finding = next((known for known in FINDINGS if said.startswith(known)), None)
-    assert finding and FINDINGS[finding](culprit), report
-    return finding
+    return check_cause(path, report)
 
 
 seen = collections.Counter()
@@ -99,6 +158,6 @@ for seed in range(int(os.environ.get("TREES", 300))):
         except AssertionError as error:
             raise SystemExit(f"seed {seed}, path {path}:\n{error}")
     os.chdir(top)
-    shutil.rmtree("tree")
+    remove_tree("tree")
 
 assert set(seen) == {None, *FINDINGS}, f"some findings never came up: {seen}"
