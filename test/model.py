@@ -6,8 +6,9 @@ import errno
 import os
 import re
 import stat
+import struct
 
-from support import read
+from support import TRUE, loader_of, read
 
 
 class Stop(Exception):
@@ -29,6 +30,8 @@ def resolve(path):
             raise Stop(errno.ENOTDIR, here)
         if name == "":
             continue
+        if not os.access(here, os.X_OK):
+            raise Stop(errno.EACCES, here)
         entry = os.path.normpath(os.path.join(here, name))
         if not os.path.lexists(entry):
             raise Stop(errno.ENOENT, entry, link=link)
@@ -67,8 +70,20 @@ def execute(path):
             loop = scripts[scripts.index(file):] if file in scripts else ()
             raise Stop(errno.ELOOP, scripts[-1], loop)
 
-    if not contents.startswith(b"\x7fELF"):
+    if not is_program(contents):
         raise Stop(errno.ENOEXEC, file)
+    if (asked := loader_of(contents)) is not None:
+        loader = open_executable(asked, file)
+        if not is_program(read(loader)):
+            raise Stop(errno.EIO if os.path.getsize(loader) < 64 else errno.ELIBBAD, loader)
+
+
+def is_program(contents):
+    """Whether this is an ELF file for this machine, with all of its program headers."""
+    if len(contents) < 64 or contents[:4] != b"\x7fELF" or contents[18:20] != TRUE[18:20]:
+        return False
+    table, count = struct.unpack_from("=Q16xH", contents, 32)
+    return table + 56 * count <= len(contents)
 
 
 def find_stop(path):

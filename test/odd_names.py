@@ -8,7 +8,7 @@ import os
 import re
 import subprocess
 
-from support import (PROGRAM, QUOTED, can_close_folders, put, read, read_words, real_loader,
+from support import (PROGRAM, QUOTED, TRUE, can_close_folders, loader_of, put, read, read_words,
                      remove_tree, snapshot, with_loader)
 
 ODD_NAMES = [
@@ -100,7 +100,7 @@ SCENES = {
 # These end with a command that mends them.
 REPAIRS = {
     "file that you may not execute": lambda n: interpreter(n, WORKING, 0o644),
-    "a program whose loader is": lambda n: loader(n, read(real_loader()), 0o644),
+    "a program whose loader is": lambda n: loader(n, read(loader_of(TRUE)), 0o644),
     "(tried)": lambda n: [put(f"{n.entry}/{n.file}", WORKING, 0o644), path(n.entry), n.file][-1],
     "sed -i 's/\\r*$//'": lambda n: script(n, "#!/bin/sh\r\n"),
     "s/\\r/\\n/g": lambda n: interpreter(n, "#!/bin/true\rexit\r"),

@@ -10,12 +10,16 @@ import errno
 import os
 import random
 import re
+import resource
+import signal
 import subprocess
 
 import model
-from support import PROGRAM, remove_tree
+from support import PROGRAM, TRUE, can_close_folders, loader_of, put, read, remove_tree, with_loader
 
 NAMES = ["a", "b", "c", "d"]
+KINDS = ["folder"] * 2 + ["link"] * 3 + ["script"] * 4 + ["program"] * 2 + ["other", "none"]
+CAN_CLOSE_FOLDERS = can_close_folders()
 
 
 def random_path(rng):
@@ -24,23 +28,34 @@ def random_path(rng):
         "/" + name for name in names[1:])
 
 
+def random_script(rng):
+    interpreter = rng.choice([random_path(rng), random_path(rng), "/bin/true"])
+    line = "#!" + rng.choice(["", " \t"]) + interpreter
+    return line + rng.choice(["", "\n", "\n", "\n", " -x\n", "\r\n", " \r\n", "\0x"])
+
+
+def random_program(rng):
+    foreign = TRUE[:18] + b"\x77\x77" + TRUE[20:]
+    return rng.choice([TRUE, foreign, TRUE[:10], TRUE[:100]] + [with_loader(random_path(rng))] * 6)
+
+
 def fill(rng, folder, depth):
     for name in NAMES:
-        path = f"{folder}/{name}"
-        kind = rng.choice(["folder", "link", "link", "script", "script", "script", "other", "none"])
+        path, kind = f"{folder}/{name}", rng.choice(KINDS)
+        mode = rng.choice([0o755] * 7 + [0o644])
         if kind == "folder":
             os.mkdir(path)
             if depth < 2:
                 fill(rng, path, depth + 1)
+            os.chmod(path, rng.choice([0o755] * 3 + [0o644]))
         elif kind == "link":
-            os.symlink(random_path(rng), path)
-        elif kind != "none":
-            interpreter = rng.choice([random_path(rng), random_path(rng), "/bin/true"])
-            line = "#!" + rng.choice(["", " \t"]) + interpreter
-            line += rng.choice(["", "\n", "\n", "\n", " -x\n", "\r\n", " \r\n", "\0x"])
-            with open(path, "w") as file:
-                file.write(line if kind == "script" else rng.choice(["", "text\n", "#!", "#! \n"]))
-            os.chmod(path, rng.choice([0o755] * 7 + [0o644]))
+            os.symlink(rng.choice([random_path(rng)] * 15 + [loader_of(TRUE)]), path)
+        elif kind == "script":
+            put(path, random_script(rng), mode)
+        elif kind == "program":
+            put(path, random_program(rng), mode)
+        elif kind == "other":
+            put(path, rng.choice(["", "text\n", "#!", "#! \n"]), mode)
 
 
 def errno_of(action):
@@ -69,7 +84,12 @@ FINDINGS = {
     "closes a loop": lambda p: errno_of(lambda: subprocess.run([p])) == errno.ELOOP,
     "is empty": lambda p: os.path.getsize(p) == 0,
     "is text with no": lambda p: first_line(p) == b"text\n",
+    "is a damaged": lambda p: os.path.getsize(p) <= 100,
+    "is built for machine type 30583": lambda p: read(p)[18:20] == b"\x77\x77",
+    "is not a loader": lambda p: not model.is_program(read(p)),
 }
+if CAN_CLOSE_FOLDERS:
+    FINDINGS["is a folder that you"] = lambda p: os.path.isdir(p) and not os.access(p, os.X_OK)
 
 
 def refusal_of(path):
@@ -123,7 +143,7 @@ def check_cause(path, report):
         sought = named(r"search is for {}\.$", report)
         is_exact = (real(culprit), sought) == (stop.asker, stop.asked)
     elif stop.asker:
-        asker = named("line of {} names", report)
+        asker = named("(?:line of|loader that) {} (?:names|was linked)", report)
         is_exact = (real(asker), culprit) == (stop.asker, stop.asked)
     else:
         is_exact = real(culprit) == stop.at
@@ -131,13 +151,26 @@ def check_cause(path, report):
     return finding
 
 
+def check_started(name, direct, result):
+    """Checks that the launcher's `result` is that of a `direct` run, with one true line added."""
+    code, line = direct.returncode, f"whystart: {name} started, and then "
+    if code < 0:
+        code, line = 128 - code, line + f"was killed by {signal.Signals(-code).name}\n"
+    else:
+        line = line + f"exited with code {code}\n" if code else ""
+    report = re.sub(r"note: .* carriage return.*\n\Z", "", os.fsdecode(result.stderr))
+    assert (result.returncode, result.stdout) == (code, direct.stdout), report
+    assert report == os.fsdecode(direct.stderr) + line, report
+
+
 def check(path):
     """Returns the finding, or None if the command started."""
     refusal = refusal_of(path)
-    result = subprocess.run([PROGRAM, path], capture_output=True, text=True)
-    report = result.stderr
+    result = subprocess.run([PROGRAM, path], capture_output=True)
+    report = os.fsdecode(result.stderr)
     if refusal is None:
-        assert (result.returncode, report) == (0, ""), report
+        assert model.find_stop(path) is None, "the model is wrong"
+        check_started(path, subprocess.run([path], capture_output=True), result)
         return None
 
     assert result.returncode == (127 if refusal == errno.ENOENT else 126), report
@@ -145,6 +178,7 @@ def check(path):
     return check_cause(path, report)
 
 
+resource.setrlimit(resource.RLIMIT_CORE, (0, 0))  # A program that serves as a loader crashes.
 seen = collections.Counter()
 top = os.getcwd()
 for seed in range(int(os.environ.get("TREES", 300))):

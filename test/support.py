@@ -79,20 +79,22 @@ def loader_segment(program):
     return next((at for at in entries if struct.unpack_from("=I", program, at) == (3,)), None)
 
 
-def real_loader():
-    program = read("/bin/true")
+def loader_of(program):
+    if loader_segment(program) is None:
+        return None
     at, size = struct.unpack_from("=Q16xQ", program, loader_segment(program) + 8)
     return os.fsdecode(program[at:at + size - 1])
 
 
 def with_loader(loader):
     """Returns a copy of true that asks for this loader."""
-    program, stored = bytearray(read("/bin/true")), os.fsencode(loader) + b"\0"
+    program, stored = bytearray(TRUE), os.fsencode(loader) + b"\0"
     struct.pack_into("=Q", program, loader_segment(program) + 8, len(program))
     struct.pack_into("=Q", program, loader_segment(program) + 32, len(stored))
     return bytes(program) + stored
 
 
-if read("/bin/true")[:5] != b"\x7fELF\x02" or loader_segment(read("/bin/true")) is None:
+TRUE = read("/bin/true")
+if TRUE[:5] != b"\x7fELF\x02" or loader_segment(TRUE) is None:
     note_skipped("this system's true isn't a 64-bit program with a loader")
     sys.exit()
