@@ -97,11 +97,16 @@ fn check_loader(loader: Str, program: Str, machine: u16, edit found: Trace) {
     fail Obstacle { culprit: loader, problem: :missing_loader(program) }
   }
 
-  head = read_bytes(file.path, 0, shebang.head_bytes)
-  is_usable = (elf.parse_header(head).machine == machine) catch _ { false }
-  if not is_usable {
+  if not is_loader_for(machine, file.path) {
     fail Obstacle { culprit: file.path, problem: :bad_loader(program) }
   }
+}
+
+fn is_loader_for(machine: u16, path: Str) -> Bool {
+  head = read_bytes(path, 0, shebang.head_bytes)
+  header = elf.parse_header(head) catch _ { return false }
+  header.machine == machine
+    and read_bytes(path, header.table.at, header.table.size).size == header.table.size
 }
 
 fn bad_elf(path: Str, flaw: elf.Flaw) -> Obstacle {

@@ -31,6 +31,10 @@ for size in 1 200; do
   expect_cause 126 './ld is not a loader that ./app can use' ./app
 done
 
+# This loader has a whole ELF header, and ends in the table that follows it.
+head -c 100 /bin/true > ld
+expect_cause 126 './ld is not a loader that ./app can use' ./app
+
 # No emulator is likely to be registered for machine 0x7777.
 changed_copy foreign 18 '\x77\x77'
 expect_cause 126 './foreign is built for machine type 30583' ./foreign

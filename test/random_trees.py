@@ -36,7 +36,8 @@ def random_script(rng):
 
 def random_program(rng):
     foreign = TRUE[:18] + b"\x77\x77" + TRUE[20:]
-    return rng.choice([TRUE, foreign, TRUE[:10], TRUE[:100]] + [with_loader(random_path(rng))] * 6)
+    loaders = [random_path(rng), *NAMES]
+    return rng.choice([TRUE, foreign, TRUE[:10], TRUE[:100], *map(with_loader, loaders)])
 
 
 def fill(rng, folder, depth):
