@@ -6,6 +6,7 @@ import ./evidence { Evidence }
 import ./search
 import ./shebang { Shebang }
 import ./trace
+import ./walk
 
 // Returns the evidence if env is sure to find nothing that it can start. Call it before the launch,
 // so that a script which runs and removes its own interpreter isn't taken for one that never ran.
@@ -27,7 +28,7 @@ pub fn foresee(preview: Trace) -> Evidence? {
   (script, line) = try preview.last_script()
   name = try wanted_name(line)
 
-  // Unlike a shell, env goes on to the next candidate when one fails.
+  // Unlike a shell, env may go on to the next candidate when one fails.
   candidates = search.candidates(name)
   var traces = List<Trace>()
   for at, path in candidates {
@@ -38,11 +39,13 @@ pub fn foresee(preview: Trace) -> Evidence? {
     traces.push(traced)
   }
 
-  var found = evidence.of_traces(name, traces, search.choose(name))
-  if found.suspects is [Obstacle { problem: :not_on_path(_) | :missing, .. }] {
-    if name.has('\r') {
+  tried = traces.first_where(ends_search)?.path else search.choose(name)
+  var found = evidence.of_traces(name, traces, tried)
+  if found.suspects is [Obstacle { culprit, problem: :not_on_path(_) | :missing }] {
+    absent = walk.last_name(culprit)
+    if absent.has('\r') {
       found.suspects = [trace.carriage_return(script, name, true)]
-    } else if name.words().count() > 1 {
+    } else if absent.has(' ') or absent.has('\t') {
       found.suspects = [Obstacle { culprit: script, problem: :unsplit_words(name) }]
     }
   }
@@ -83,4 +86,10 @@ fn stops_env(found: Trace) -> Bool {
 
   obstacle = found.obstacles().first() else return false
   obstacle.problem is not :unexamined(_) and not obstacle.problem.explains(Errno.bad_format.number)
+}
+
+// Env passes over a candidate that's missing or forbidden, but gives up at any other error.
+fn ends_search(found: Trace) -> Bool {
+  obstacle = found.obstacles().first() else return false
+  not [Errno.no_entry, :not_folder, :denied].any(errno => obstacle.problem.explains(errno.number))
 }

@@ -19,11 +19,23 @@ expect_repair_works ./windows
 program unsplit '#!/usr/bin/env sh -e\n'
 expect_cause 127 "./unsplit gives env 'sh -e' as one name" ./unsplit
 expect_repair_works ./unsplit
+program unsplit '#!/usr/bin/env sh /dev/null\n'
+expect_cause 127 "./unsplit gives env 'sh /dev/null' as one name" ./unsplit
 
 program job '#!/usr/bin/env -S lang -x\nexit 127\n'
 expect_cause 127 'lang was not found on PATH' ./job
 printf '#!/bin/sh\n' > first/lang
 expect_cause 126 "$(pwd -P)/first/lang is a file that you may not execute" ./job
+
+# Env gives up at a loop, and never sees that file.
+ln -s loop loop
+PATH=loop:$PATH expect_cause 126 './loop is a link that leads back to itself' ./job
+
+# The search stops at the folder, before it comes to the return or the space.
+for ending in '\r' ' -e'; do
+  program astray "#!/usr/bin/env gone/sh$ending\n"
+  expect_cause 127 './gone does not exist' ./astray
+done
 
 # Here env gets past a broken candidate, so the 127 is the interpreter's own.
 program first/lang '#!/no/such/sh\n'

@@ -19,6 +19,8 @@ from support import PROGRAM, TRUE, can_close_folders, loader_of, put, read, remo
 
 NAMES = ["a", "b", "c", "d"]
 KINDS = ["folder"] * 2 + ["link"] * 3 + ["script"] * 4 + ["program"] * 2 + ["other", "none"]
+RUNNER = os.path.abspath("runner")
+NOT_ON_PATH = "was not found on PATH"
 CAN_CLOSE_FOLDERS = can_close_folders()
 
 
@@ -29,7 +31,7 @@ def random_path(rng):
 
 
 def random_script(rng):
-    interpreter = rng.choice([random_path(rng), random_path(rng), "/bin/true"])
+    interpreter = rng.choice([random_path(rng), random_path(rng), "/bin/true", RUNNER])
     line = "#!" + rng.choice(["", " \t"]) + interpreter
     return line + rng.choice(["", "\n", "\n", "\n", " -x\n", "\r\n", " \r\n", "\0x"])
 
@@ -164,35 +166,113 @@ def check_started(name, direct, result):
     assert report == os.fsdecode(direct.stderr) + line, report
 
 
-def check(path):
-    """Returns the finding, or None if the command started."""
-    refusal = refusal_of(path)
-    result = subprocess.run([PROGRAM, path], capture_output=True)
-    report = os.fsdecode(result.stderr)
-    if refusal is None:
-        assert model.find_stop(path) is None, "the model is wrong"
-        check_started(path, subprocess.run([path], capture_output=True), result)
-        return None
+def is_executable(path):
+    return os.path.isfile(path) and os.access(path, os.X_OK)
 
-    assert result.returncode == (127 if refusal == errno.ENOENT else 126), report
-    assert report.splitlines()[0].endswith(f"({errno.errorcode[refusal]})"), report
+
+def candidates(name):
+    if "/" in name:
+        return [name]
+    return [os.path.join(entry or ".", name) for entry in os.environ["PATH"].split(":")]
+
+
+def choose(name):
+    """Returns the one path that NOTES.md says is tried."""
+    preferences = [
+        lambda p: "/" in name or is_executable(p),
+        lambda p: os.path.islink(p) or os.path.isfile(p),
+        os.path.lexists,
+    ]
+    return next((p for is_fit in preferences for p in candidates(name) if is_fit(p)), None)
+
+
+def check_blame(name, path, report):
+    """Checks a report on `name`, for which `path` was the one to try."""
+    if path is None:
+        assert f"\ncause: {name} was not found on PATH.\n" in report, report
+        return NOT_ON_PATH
+    assert "/" in name or named(r"^  {} \(tried\):", report) == path, report
     return check_cause(path, report)
 
 
+def check(name):
+    """Returns the finding, or None if the command started."""
+    path = choose(name)
+    refusal = refusal_of(path) if path else errno.ENOENT
+    result = subprocess.run([PROGRAM, name], capture_output=True)
+    report = os.fsdecode(result.stderr)
+    if refusal is None:
+        assert model.find_stop(path) is None, "the model is wrong"
+        check_started(name, subprocess.run([name], executable=path, capture_output=True), result)
+        return None
+
+    assert result.returncode == (127 if refusal == errno.ENOENT else 126), report
+    headline = rf"whystart: \S+ did not start: .* \({errno.errorcode[refusal]}\)\n"
+    assert re.match(headline, report), report
+    return check_blame(name, path, report)
+
+
+def may_get_past_env(path, refusal):
+    """Env hands a file in no known format to a shell. Some kernels count a bare #! as one."""
+    if refusal in (None, errno.ENOEXEC):
+        return True
+    at = model.find_stop(path).at
+    return refusal == errno.EACCES and is_executable(at) and read(at) == b"#!"
+
+
+def check_env(name):
+    """Like `check`, for a script that has env run `name`."""
+    put("../job", f"#!/usr/bin/env {name}\n")
+    refusals = {path: refusal_of(path) for path in candidates(name)}
+    if any(code == errno.ENOEXEC and first_line(path).startswith(b"\x7fELF")
+           for path, code in refusals.items()):
+        return None  # Env might have a shell run machine code as if it were a script.
+
+    direct = subprocess.run(["../job"], capture_output=True)
+    result = subprocess.run([PROGRAM, "../job"], capture_output=True)
+    if any(may_get_past_env(path, code) for path, code in refusals.items()):
+        check_started("../job", direct, result)
+        return None
+
+    assert direct.stderr.startswith(b"/usr/bin/env: "), "env ran something"
+    report = os.fsdecode(result.stderr.removeprefix(direct.stderr))
+    assert result.returncode == direct.returncode, report
+    assert report.startswith("whystart: ../job started, but only as far as env"), report
+
+    # Env gives up at any other error than these, and never tries the later candidates.
+    passed_over = (errno.ENOENT, errno.ENOTDIR, errno.EACCES)
+    last = next((path for path, code in refusals.items() if code not in passed_over), None)
+    assert not last or os.fsencode(os.strerror(refusals[last])) in direct.stderr, direct.stderr
+    return check_blame(name, last or choose(name), report)
+
+
 resource.setrlimit(resource.RLIMIT_CORE, (0, 0))  # A program that serves as a loader crashes.
-seen = collections.Counter()
+put(RUNNER, '#!/bin/sh\necho "$@"\nexit 127\n')  # It runs, and then exits as if it were missing.
+os.environ["LC_ALL"] = "C"
+seen = collections.defaultdict(set)
 top = os.getcwd()
 for seed in range(int(os.environ.get("TREES", 300))):
     rng = random.Random(seed)
     os.makedirs("tree/x/y/z")  # This is deep enough that a path's .. stays in the tree.
     os.chdir("tree/x/y/z")
     fill(rng, ".", 0)
-    for path in [f"./{name}" for name in NAMES] + [random_path(rng) + "/a" for _ in range(3)]:
+    paths = [f"./{name}" for name in NAMES] + [random_path(rng) + "/a" for _ in range(3)]
+    cases = [("path", check, path) for path in paths]
+    cases += [("search", check, name) for name in NAMES]
+    cases += [("env", check_env, name) for name in NAMES + [rng.choice(paths)]]
+    for way, checker, name in cases:
+        entries = rng.choices([random_path(rng), *NAMES, ".", ""], k=rng.randint(1, 4))
+        os.environ["PATH"] = ":".join(entries)
         try:
-            seen[check(path)] += 1
+            seen[way].add(checker(name))
         except AssertionError as error:
-            raise SystemExit(f"seed {seed}, path {path}:\n{error}")
+            raise SystemExit(f"seed {seed}, {way} {name}, PATH={os.environ['PATH']}:\n{error}")
     os.chdir(top)
     remove_tree("tree")
 
-assert set(seen) == {None, *FINDINGS}, f"some findings never came up: {seen}"
+# None of these is sure to stop env.
+FORMATS = {"has a #! line that names no", "is empty", "is text with no", "is a damaged",
+           "is built for machine type 30583"}
+for way, expected in [("path", set(FINDINGS)), ("search", {*FINDINGS, NOT_ON_PATH}),
+                      ("env", {*FINDINGS, NOT_ON_PATH} - FORMATS)]:
+    assert seen[way] >= {None, *expected}, f"never came up by {way}: {expected - seen[way]}"
