@@ -23,6 +23,19 @@ pub fn launch(path: Str, name: Str, arguments: [Text]) -> Outcome {
     last exec.wait_for_end returned :exited(status) and status == code
   }
 
+  // It's started with these words and no others, on the launcher's own streams.
+  claim before exec.start(command, options) {
+    identical(command, exec.any_program(path, arguments))
+      and options.argv0 is some(argv0)
+      and argv0 == name
+      and options.input is :inherit
+      and options.output is :inherit
+      and options.error is :inherit
+      and options.passes_inherited_fds
+      and options.inherits
+      and options.folder is none
+  }
+
   sockets.receive_signals(relayed_signals, signals => {
     FileInfo.forget_causes()
     match exec.start(exec.any_program(path, arguments), start_options(name)) {

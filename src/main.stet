@@ -37,6 +37,13 @@ fn command_line(options: Options) -> List<Text> {
 }
 
 fn run(words: [Text]) -> u8 {
+  // What's launched is the file that the search chose, with the name and arguments that were given.
+  claim before launch.launch(launched, called, passed) {
+    called == words[0]
+      and passed == words[1..]
+      and any search.choose(sought) returned file { sought == words[0] and file == launched }
+  }
+
   // The report is about a command that started exactly when one did.
   claim before report.render(_, told, _, _) {
     (told is :ran(_) | :stopped_in_env(_, _)) == (exec.start returned :started(_))
@@ -94,6 +101,9 @@ fn main() -> u8 {
   // The command is launched at most once.
   claim Exec.spawn.calls.size <= 1
   claim Exec.replace never called
+
+  // A mistake in the launcher's own arguments never looks like success.
+  claim if result == 0 { run returned 0 }
 
   options = cli.read<Options>("whystart") catch e {
     _ = cli.report(e)

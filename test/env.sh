@@ -56,7 +56,7 @@ expect_only_its_exit_code 127 ./job
 program first/lang '#!/bin/sh\necho ran\nexit 127\n'
 runs=0
 for byte in $(printf '\\%03o ' {0..127} 133 160); do
-  for words in "lang${byte}x" "${byte}lang" "-S lang${byte}x" "-S ${byte}lang" "-S ${byte}x lang"; do
+  for words in {,"-S "}{"lang${byte}x","${byte}lang"} "-S ${byte}x lang"; do
     program odd= "#!/usr/bin/env $words\n"
     "$PROGRAM" ./odd= > out 2> err || true
     [ "$(< out)" = ran ] || continue
