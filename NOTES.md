@@ -34,5 +34,8 @@
   a standard stream is a terminal, which sends them to the command itself. If the launcher is
   killed, so is the command.
 - If the command dies of SIGINT, SIGTERM or SIGHUP, the launcher ends by the same signal.
-- The runtime doesn't pass on ambient capabilities or an ignored SIGPIPE, nor a variable whose name
-  begins with `STET_` and has a slash in it.
+- The command starts with no signals blocked and no ambient capabilities. Signals that were ignored
+  still are, except SIGPIPE, SIGCHLD and SIGXFSZ. The runtime resets these, and can't be told not to.
+- A standard stream that was closed reaches the command as /dev/null, on which reads or writes fail.
+- Variables whose names begin with `STET_` may arrive in another order. One of them is dropped if it
+  has a slash in its name, has no `=`, or repeats an earlier name.

@@ -61,8 +61,8 @@ pub fn end_like(outcome: Outcome) {
 
 // The command gets what it would have had without a launcher.
 fn start_options(name: Str) -> exec.Start {
-  // These are the only variables that a child doesn't inherit by itself.
-  held_back = Env.names().filter(variable => variable.starts_with("STET_"))
+  // These are the only variables that a child doesn't inherit by itself. Each may be set once.
+  held_back = Set.of(Env.names().filter(variable => variable.starts_with("STET_"))).keys()
   exec.Start {
     input: :inherit,
     output: :inherit,
