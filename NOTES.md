@@ -36,6 +36,9 @@
 - If the command dies of SIGINT, SIGTERM or SIGHUP, the launcher ends by the same signal.
 - The command starts with no signals blocked and no ambient capabilities. Signals that were ignored
   still are, except SIGPIPE, SIGCHLD and SIGXFSZ. The runtime resets these, and can't be told not to.
+- Nothing is launched, and the exit code is 125, if the hard limit on open files is below 12, or if
+  an inherited descriptor above 2 is within 22 of that limit or beyond it. The runtime would drop
+  such a descriptor. Without /proc it can't be seen, and is dropped.
 - A standard stream that was closed reaches the command as /dev/null, on which reads or writes fail.
 - Variables whose names begin with `STET_` may arrive in another order. One of them is dropped if it
   has a slash in its name, has no `=`, or repeats an earlier name.

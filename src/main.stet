@@ -4,6 +4,7 @@ import exec
 import io
 import ./arguments
 import ./chain { Trace }
+import ./descriptors { Shortage }
 import ./env_line
 import ./errno { Errno }
 import ./evidence { Evidence }
@@ -112,6 +113,13 @@ fn main() -> u8 {
 
   words = command_line(options) catch e {
     return io.report(verdict.launcher_failed, "whystart: can't read the arguments: {e}")
+  }
+
+  if descriptors.find_shortage() is some(Shortage { limit, needed }) {
+    return io.report(
+      verdict.launcher_failed,
+      "whystart: nothing was launched. Raise ulimit -Hn from {limit} to {needed} or more.",
+    )
   }
 
   run(words)
