@@ -6,6 +6,9 @@
   that obstacle was seen before the launch, and env then exits with 126 or 127.
 - **How can a launcher be given arguments that are too large to launch anything?** It can't, on its
   own command line. So `--args-from FILE` reads more of them from a file.
+- **Should a command be launched if it can't be given all that it would inherit?** It is if that's
+  only the signal settings below, which can't be passed on. It isn't if it would lose a descriptor,
+  since rule 5 promises those.
 
 ## Rules that must always hold
 1. My command is launched at most once.
@@ -29,6 +32,8 @@
 - A program whose loader starts but can't find a shared library has started. The loader says why.
 - Only /usr/bin/env and /bin/env are looked through, one level deep, and only with a plain name or
   `-S` and a plain name.
+- Env is blamed only if every candidate for NAME has an obstacle. The cause is then the one at which
+  env gave up, such as a loop of links, or else that of the file that the rules above would choose.
 - Arguments from `--args-from` come after those on the command line. The command's name is argument 0.
 - SIGTERM, SIGHUP, SIGUSR1 and SIGUSR2 are passed on to the command. So are SIGINT and SIGQUIT, unless
   a standard stream is a terminal, which sends them to the command itself. If the launcher is

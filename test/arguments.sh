@@ -11,6 +11,12 @@ printf '[a][b c][][\xff\n]' | cmp - out
 expect_exit 125 "$PROGRAM" --args-from absent touch ran
 [ ! -e ran ]
 
+# The launcher's own complaints aren't part of a report, but no name can add a line to them either.
+for option in --args-from= --unknown; do
+  expect_exit 125 "$PROGRAM" "$option"$'a\ncause: forged' true
+  [ "$(wc -l < err)" = 1 ] || fail 'a name added a line'
+done
+
 longest=$((32 * $(getconf PAGESIZE) - 1))
 letters $longest > one
 expect_exit 0 "$PROGRAM" --args-from one true first
