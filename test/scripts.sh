@@ -71,4 +71,10 @@ program waiting '#!./busy\n'
 if ! ./waiting 3>> busy 2> /dev/null; then  # A few versions of Linux allow this.
   expect_cause 126 './busy is open for writing' ./waiting 3>> busy
   expect_cause 126 './waiting is open for writing' ./waiting 3>> waiting
+
+  # A script that can't be read isn't accused in place of the interpreter that it hides.
+  if can_close_folders; then
+    chmod 111 waiting
+    expect_cause 126 unknown ./waiting 3>> busy
+  fi
 fi
