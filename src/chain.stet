@@ -13,6 +13,11 @@ pub fn Trace.obstacles(self) -> List<Obstacle> {
   @steps.filter_map(step => if step is :obstacle(obstacle) { obstacle } else { none })
 }
 
+// Whether the kernel may have gone on to files that the trace couldn't see.
+pub fn Trace.is_partial(self) -> Bool {
+  @obstacles().any(obstacle => obstacle.problem is :unexamined(_))
+}
+
 // Returns the script whose interpreter is the program that really runs, with its #! line.
 pub fn Trace.last_script(self) -> (Text, Shebang)? {
   :script(path, line) = try @steps.last_where(step => step is :script(_, _)) else return none

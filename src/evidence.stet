@@ -22,7 +22,8 @@ pub data Evidence {
 // The first of `words` is the command's name, and `errno` is why it was refused.
 pub fn gather(words: [Text], take tried: Text?, errno: Int) -> Evidence {
   name = words[0]
-  of_traces(name, search.candidates(name).map(path => examine(path, words, errno)), tried)
+  traces = search.candidates(name).map(path => examine(path, path == tried, words, errno))
+  of_traces(name, traces, tried)
 }
 
 pub fn of_traces(name: Str, take traces: List<Trace>, take tried: Text?) -> Evidence {
@@ -41,13 +42,14 @@ pub fn of_traces(name: Str, take traces: List<Trace>, take tried: Text?) -> Evid
   Evidence { name, traces, tried, suspects }
 }
 
-fn examine(path: Str, words: [Text], errno: Int) -> Trace {
+fn examine(path: Str, is_tried: Bool, words: [Text], errno: Int) -> Trace {
   var found = trace(path)
   if found.files.is_empty() { return found }
   obstacle: Obstacle? = if errno == Errno.too_big.number {
     arguments.find_oversized(words, found)
   } else if errno == Errno.text_busy.number {
-    find_written(found.files).map(file => Obstacle { culprit: file, problem: :open_for_writing })
+    find_written(found, is_tried)
+      .map(file => Obstacle { culprit: file, problem: :open_for_writing })
   } else {
     none
   }
@@ -56,12 +58,13 @@ fn examine(path: Str, words: [Text], errno: Int) -> Trace {
   found
 }
 
-// Returns the first of `files` that is open for writing. Linux won't tell that of another user's
-// file, but the errno does if there's only one file.
-fn find_written(files: [Text]) -> Text? {
-  files.first_where(file => {
+// Returns the first of the trace's files that is open for writing. Linux won't tell that of another
+// user's file, but the errno does if the launch can't have opened any other.
+fn find_written(found: Trace, is_tried: Bool) -> Text? {
+  is_alone = is_tried and found.files.size == 1 and not found.is_partial()
+  found.files.first_where(file => {
     is_written: Bool? = io.is_open_for_writing(system.any_path(file)) catch _ { none }
-    is_written else (files.size == 1)
+    is_written else is_alone
   })
 }
 
