@@ -47,3 +47,7 @@ done
 seq 3000000 | tr '\n' '\0' > huge
 expect_cause 126 'argument ' --args-from huge true
 expect_report 'is the first that does not fit'
+
+# This variable takes up room too, but the launcher can't read it, so it can't tell what fits.
+expect_exit 126 env "a/b=$(letters 50000)" "$PROGRAM" --args-from huge true
+expect_report 'cause: unknown'
