@@ -3,13 +3,12 @@
 
 The two have to be the same, but for exactly the differences that NOTES.md lists.
 """
-import ctypes
 import os
 import resource
 import signal
 import subprocess
 
-from support import PROGRAM, put
+from support import PROGRAM, execve, put
 
 
 def run(command, prepare):
@@ -75,14 +74,8 @@ def check_streams():
 
 
 def variables_seen(entries):
-    """Unlike Python's own calls, this can pass entries that are repeated or malformed."""
-    def strings(items):
-        return (ctypes.c_char_p * (len(items) + 1))(*items, None)
-
-    command = [os.fsencode(PROGRAM), b"/usr/bin/env", b"-0"]
-    execve = ctypes.CDLL(None).execve
-    code, printed, errors = run(["/bin/false"],
-                                lambda: execve(command[0], strings(command), strings(entries)))
+    command = [PROGRAM, "/usr/bin/env", "-0"]
+    code, printed, errors = run(["/bin/false"], lambda: execve(command, entries))
     assert (code, errors) == (0, b""), errors
     return printed.split(b"\0")[:-1]
 

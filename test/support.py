@@ -1,4 +1,5 @@
 """Helpers for the Python scripts beside this file, which run $PROGRAM in an empty folder."""
+import ctypes
 import os
 import re
 import shutil
@@ -32,6 +33,16 @@ def can_close_folders():
             os.execvp("setpriv", [*dropping, sys.executable, sys.argv[0], "again"])
     note_skipped("closed folders weren't tried, since modes don't bind this user")
     return False
+
+
+def execve(words, variables, path=None):
+    """Unlike Python's own, this can pass repeated or malformed variables. It returns an errno."""
+    def strings(items):
+        return (ctypes.c_char_p * (len(items) + 1))(*map(os.fsencode, items), None)
+
+    library = ctypes.CDLL(None, use_errno=True)
+    library.execve(os.fsencode(path or words[0]), strings(words), strings(variables))
+    return ctypes.get_errno()
 
 
 def put(path, contents, mode=0o755):
