@@ -1,4 +1,5 @@
 // Reads arguments from a file, and counts their size as Linux does (fs/exec.c).
+import io
 import system
 import unix
 import ./chain { Obstacle, Step, Trace }
@@ -27,10 +28,16 @@ pub fn find_oversized(words: [Text], trace: Trace) -> Obstacle? {
     total_bytes: (stack_bytes / 4).clamp(least_total_bytes, most_total_bytes),
   }
 
-  check_sizes(words, environment_bytes() + added_bytes(words[0], trace), limits)
+  check_sizes(words, count_other_bytes(words[0], trace), limits)
 }
 
-fn check_sizes(words: [Text], other_bytes: Int, limits: Limits) -> Obstacle? {
+// Returns what the kernel stores besides the arguments, or none if some of that can't be seen.
+fn count_other_bytes(name: Str, trace: Trace) -> Int? {
+  if trace.is_partial() { return none }
+  (try environment_bytes()) + added_bytes(name, trace)
+}
+
+fn check_sizes(words: [Text], other_bytes: Int?, limits: Limits) -> Obstacle? {
   sizes = words.map(word => string_bytes(word))
   if sizes.find_where(size => size > limits.each_bytes) is some(position) {
     return Obstacle {
@@ -39,11 +46,12 @@ fn check_sizes(words: [Text], other_bytes: Int, limits: Limits) -> Obstacle? {
     }
   }
 
+  taken = try other_bytes
   costs = sizes.map(size => size + pointer_bytes)
-  position = try first_overflow(costs, limits.total_bytes - other_bytes)
+  position = try first_overflow(costs, limits.total_bytes - taken)
   Obstacle {
     culprit: words[position],
-    problem: :arguments_too_large(position, other_bytes + costs.sum(), limits.total_bytes),
+    problem: :arguments_too_large(position, taken + costs.sum(), limits.total_bytes),
   }
 }
 
@@ -61,11 +69,26 @@ fn first_overflow(costs: [Int], room: Int) -> Size? {
   none
 }
 
-fn environment_bytes() -> Int {
-  Env.names().sum(name => {
+// The runtime hides a variable that repeats a name, lacks one, or has a slash in it. The command
+// still inherits it, so this is none if the kernel holds other bytes than were counted.
+fn environment_bytes() -> Int? {
+  names = Env.names()
+  counted = names.sum(name => {
     value: Str = Env.get_any(name) else ""
-    string_bytes("{name}={value}") + pointer_bytes
+    string_bytes("{name}={value}")
   })
+
+  if stored_environment_bytes() is some(stored) and stored != counted { return none }
+  counted + names.size * pointer_bytes
+}
+
+// This reads env_start and env_end, which are fields 50 and 51 in proc_pid_stat(5).
+fn stored_environment_bytes() -> Int? {
+  status = io.read("/proc/self/stat") catch _ { return none }
+  from_third = (try status.cut_last(')').1).words().list()
+  start = try from_third.get(50 - 3)?.to_int()
+  end = try from_third.get(51 - 3)?.to_int()
+  if start == 0 { none } else { end - start }  // A kernel that won't tell gives zeros.
 }
 
 // The kernel also stores the file's path. For a script, it then puts that path in place of the
