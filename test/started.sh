@@ -36,3 +36,7 @@ program patient '#!/bin/sh\ntrap "exit 9" TERM\nkill $PPID\nfor i in $(seq 99); 
 expect_exit 9 "$PROGRAM" ./patient
 expect_exit 143 "$PROGRAM" /bin/sh -c 'kill $PPID; exec sleep 20'
 expect_report 'started, and then was killed by SIGTERM'
+
+# So may a signal that isn't a request to stop, and the command's exit code still comes back.
+program alarmed '#!/bin/sh\ntrap "exit 9" ALRM\nkill -ALRM $PPID\nfor i in 1 2 3; do sleep 1; done\n'
+expect_exit 9 "$PROGRAM" ./alarmed
