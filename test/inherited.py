@@ -10,6 +10,12 @@ import subprocess
 
 from support import PROGRAM, execve, put
 
+# The first of these can't be caught or don't end a process, and the runtime keeps the rest for
+# itself. 16 is SIGSTKFLT, for which older versions of Python have no name.
+NOT_PASSED_ON = {16} | {signal.Signals["SIG" + name] for name in """
+    KILL STOP TSTP TTIN TTOU CONT CHLD URG WINCH
+    ABRT BUS FPE ILL SEGV SYS TRAP PIPE XFSZ""".split()}
+
 
 def run(command, prepare):
     result = subprocess.run(command, preexec_fn=prepare, capture_output=True, close_fds=False)
@@ -43,6 +49,19 @@ def check_signals():
         for prepare in ignore(number), block(number):
             launched = run([PROGRAM, "/bin/sh", "-c", "exit 3"], prepare)
             assert launched == (3, b"", b"whystart: /bin/sh started, and then exited with code 3\n")
+
+
+def check_sent_signals():
+    """A command that handles a signal gets it, and its exit code comes back."""
+    for number in signal.valid_signals() - NOT_PASSED_ON:
+        script = f"trap 'exit 9' {int(number)}; echo; for i in $(seq 999); do sleep .02; done"
+        with subprocess.Popen([PROGRAM, "/bin/sh", "-c", script], stdin=subprocess.DEVNULL,
+                              stdout=subprocess.PIPE, stderr=subprocess.PIPE,
+                              preexec_fn=lambda: signal.signal(number, signal.SIG_DFL)) as launcher:
+            launcher.stdout.readline()
+            launcher.send_signal(number)
+            assert launcher.wait() == 9, (number, launcher.returncode)
+            assert b"started, and then exited with code 9" in launcher.stderr.read(), number
 
 
 def check_settings():
@@ -89,6 +108,7 @@ def check_variables():
 
 
 check_signals()
+check_sent_signals()
 check_settings()
 check_streams()
 check_variables()
