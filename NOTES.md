@@ -35,9 +35,9 @@
 - Env is blamed only if every candidate for NAME has an obstacle. The cause is then the one at which
   env gave up, such as a loop of links, or else that of the file that the rules above would choose.
 - Arguments from `--args-from` come after those on the command line. The command's name is argument 0.
-- SIGTERM, SIGHUP, SIGUSR1 and SIGUSR2 are passed on to the command. So are SIGINT and SIGQUIT, unless
-  a standard stream is a terminal, which sends them to the command itself. If the launcher is
-  killed, so is the command.
+- A signal that would end the launcher is passed on to the command, but SIGINT and SIGQUIT aren't if
+  a standard stream is a terminal, which sends them to the command itself. SIGKILL, SIGABRT and the
+  faults can't be caught, and kill both. The launcher ignores SIGPIPE and SIGXFSZ.
 - If the command dies of SIGINT, SIGTERM or SIGHUP, the launcher ends by the same signal.
 - The command starts with no signals blocked and no ambient capabilities. Signals that were ignored
   still are, except SIGPIPE, SIGCHLD and SIGXFSZ. The runtime resets these, and can't be told not to.

@@ -14,7 +14,10 @@ pub type Outcome =
   | refused(Int)               // It didn't start, and this is the kernel's errno.
   | uncertain(system.FsError)  // The launch itself broke, so it may or may not have started.
 
-const relayed_signals: List<unix.SignalKind> = [:term, :hup, :int, :quit, :usr1, :usr2]
+// Uncaught, each would end the launcher, and lose the exit code of a command that handles it.
+const relayed_signals: List<unix.SignalKind> = unix.SignalKind.all.filter(signal => {
+  signal.can_be_received and signal is not :chld | :cont | :tstp | :winch
+})
 
 // Runs the file at `path` to its end. `name` is what the command sees as its own name.
 pub fn launch(path: Str, name: Str, arguments: [Text]) -> Outcome {
