@@ -51,6 +51,11 @@ program second/lang '#!/bin/sh\nrm "$0"\nexit 127\n'
 expect_only_its_exit_code 127 ./job
 [ ! -e second/lang ]
 
+# Glibc passes over an entry that's too long, and tries the working folder in its place.
+program local '#!/bin/sh\necho ran\nexit 127\n'
+program nearby '#!/usr/bin/env local\n'
+PATH=$(printf '/x%.0s' {1..2100}):$PATH expect_only_its_exit_code 127 ./nearby
+
 # Whatever byte is in the line, and wherever, env isn't blamed once the interpreter has run. A line
 # with no command would have env run the script for ever, but it takes this name for a variable.
 program first/lang '#!/bin/sh\necho ran\nexit 127\n'
