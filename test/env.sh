@@ -56,6 +56,17 @@ program local '#!/bin/sh\necho ran\nexit 127\n'
 program nearby '#!/usr/bin/env local\n'
 PATH=$(printf '/x%.0s' {1..2100}):$PATH expect_only_its_exit_code 127 ./nearby
 
+# Nor is env blamed after a run at any length of entry near the limits on a name and on a path.
+for size in {254..258} {4088..4098}; do
+  for unit in x /; do
+    entry=$(printf "%${size}s" | tr ' ' $unit)
+    for path in "$entry"{,:gone,:.} {gone,.}":$entry"; do
+      PATH=$path "$PROGRAM" ./nearby > out 2> err || true
+      [ "$(< out)" != ran ] || expect_report 'started, and then exited with code 127'
+    done
+  done
+done
+
 # Whatever byte is in the line, and wherever, env isn't blamed once the interpreter has run. A line
 # with no command would have env run the script for ever, but it takes this name for a variable.
 program first/lang '#!/bin/sh\necho ran\nexit 127\n'
