@@ -75,17 +75,20 @@ const special = ascii_set("$\\'\"#\u{b}")
 
 fn is_operand(word: Str) -> Bool { not word.starts_with("-") and not word.has('=') }
 
-// A file in no known format doesn't stop env, which hands it to a shell.
+// A file in no known format doesn't stop env, which hands it to a shell. Nor need a path that's too
+// long, since glibc may try the working folder in its place.
 fn stops_env(found: Trace) -> Bool {
   // Doubt never counts, and nor does a file that a shell or an emulator might run.
   claim if result {
     found.obstacles().first() is some(first)
       and first.problem is not :unexamined(_) | :wrong_format(_) | :bad_interpreter_line(_)
       and first.problem is not :wrong_machine(_, _) | :bad_elf(:damaged | :object_file | :core_dump)
+      and first.problem is not :path_too_long
   }
 
   obstacle = found.obstacles().first() else return false
-  obstacle.problem is not :unexamined(_) and not obstacle.problem.explains(Errno.bad_format.number)
+  obstacle.problem is not :unexamined(_) | :path_too_long
+    and not obstacle.problem.explains(Errno.bad_format.number)
 }
 
 // Env passes over a candidate that's missing or forbidden, but gives up at any other error.
