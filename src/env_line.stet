@@ -53,6 +53,13 @@ pub fn foresee(preview: Trace) -> Evidence? {
   found
 }
 
+// Whether what was foreseen is still so. Call it once the command has ended, since a file that was
+// changed in between may have let env through.
+pub fn still_holds(foreseen: Evidence, preview: Trace) -> Bool {
+  trace.trace(preview.path) == preview
+    and foreseen.traces.all(earlier => trace.trace(earlier.path) == earlier)
+}
+
 // Returns the command that the line has env run. It's none for any line that this can't be sure of,
 // such as one that sets PATH.
 fn wanted_name(line: Shebang) -> Text? {
