@@ -87,3 +87,9 @@ program strict '#!/bin/sh -e\r\nexit 0\r\n'
 expect_exit 2 "$PROGRAM" ./strict
 expect_report './strict started, and then exited with code 2'
 expect_report 'note: The #! line of ./strict ends in a carriage return'
+
+# Env stops at a file that's being written, and never comes to that file's missing interpreter.
+program first/lang '#!/no/such/sh\n'
+if ./job 3>> first/lang 2> /dev/null || [ $? = 126 ]; then  # A few versions of Linux allow this.
+  expect_only_its_exit_code 126 ./job 3>> first/lang
+fi
