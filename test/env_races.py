@@ -44,7 +44,19 @@ def check_mended(entry, code):
         assert os.path.islink("a"), "only a loop makes env give up before the second entry"
 
 
-CHECKS = [(check_unchanged, ())]
+def check_busy(entry):
+    """No trace sees this obstacle, so the only sign of it is a change in the exit code."""
+    def exit_code():
+        return subprocess.run(["./job"], env={"PATH": "a:b"}, capture_output=True).returncode
+
+    if os.path.isfile(f"{entry}/lang"):
+        usual = exit_code()
+        with open(f"{entry}/lang", "ab"):
+            _, report = launch(lambda: None)
+            assert ("only as far as env" in report) == (exit_code() == usual), report
+
+
+CHECKS = [(check_unchanged, ()), (check_busy, ("a",)), (check_busy, ("b",))]
 CHECKS += [(check_mended, case) for case in itertools.product("ab", (127, 126))]
 for first, second, (check, case) in itertools.product(OBSTACLES, OBSTACLES, CHECKS):
     put("scene/job", "#!/usr/bin/env lang\n")
