@@ -6,6 +6,7 @@ import ./evidence { Evidence }
 import ./search
 import ./shebang { Shebang }
 import ./trace
+import ./verdict
 import ./walk
 
 // Returns the evidence if env is sure to find nothing that it can start. Call it before the launch,
@@ -53,11 +54,19 @@ pub fn foresee(preview: Trace) -> Evidence? {
   found
 }
 
-// Whether what was foreseen is still so. Call it once the command has ended, since a file that was
-// changed in between may have let env through.
-pub fn still_holds(foreseen: Evidence, preview: Trace) -> Bool {
-  trace.trace(preview.path) == preview
+// Whether env exited as was foreseen, and nothing in its way has changed. Call it once the command
+// has ended, since a file that was changed in between may have let env through.
+pub fn still_holds(foreseen: Evidence, preview: Trace, exit_code: u8) -> Bool {
+  exit_code == foreseen_exit_code(foreseen.traces)
+    and trace.trace(preview.path) == preview
     and foreseen.traces.all(earlier => trace.trace(earlier.path) == earlier)
+}
+
+// Env reports its last candidate's error, unless it gave up at an earlier one or was denied one.
+fn foreseen_exit_code(traces: [Trace]) -> u8 {
+  is_not_found = traces.all(found => gives(found, [:no_entry, :not_folder]))
+    and traces.last_items(1).all(found => gives(found, [:no_entry]))
+  if is_not_found { verdict.not_found } else { verdict.cannot_start }
 }
 
 // Returns the command that the line has env run. It's none for any line that this can't be sure of,
@@ -99,7 +108,10 @@ fn stops_env(found: Trace) -> Bool {
 }
 
 // Env passes over a candidate that's missing or forbidden, but gives up at any other error.
-fn ends_search(found: Trace) -> Bool {
+fn ends_search(found: Trace) -> Bool { not gives(found, [:no_entry, :not_folder, :denied]) }
+
+// Whether the trace's first obstacle gives one of these errors.
+fn gives(found: Trace, errnos: [Errno]) -> Bool {
   obstacle = found.obstacles().first() else return false
-  not [Errno.no_entry, :not_folder, :denied].any(errno => obstacle.problem.explains(errno.number))
+  errnos.any(errno => obstacle.problem.explains(errno.number))
 }

@@ -62,11 +62,11 @@ fn run(words: [Text]) -> u8 {
 
   // Env is blamed only for an obstacle that was seen before the launch, and again after it.
   claim before env_line.foresee(_) { launch.launch never called }
-  claim before env_line.still_holds(_, _) { launch.launch returned :started(_) }
+  claim before env_line.still_holds(_, _, _) { launch.launch returned :started(_) }
   claim before report.render(_, told, _, _) {
     if told is :stopped_in_env(_, obstacle) {
       any env_line.foresee(_) returned seen { seen is some(held) and held.suspects.has(obstacle) }
-        and any env_line.still_holds(held, _) returned true { held.suspects.has(obstacle) }
+        and any env_line.still_holds(held, _, _) returned true { held.suspects.has(obstacle) }
     }
   }
 
@@ -91,7 +91,8 @@ fn run(words: [Text]) -> u8 {
 
   found = match outcome {
     :refused(errno) => evidence.gather(words, chosen, errno)
-    :started(_) if foreseen is some(seen) and env_line.still_holds(seen, preview) => seen
+    :started(:exited(code))
+      if foreseen is some(seen) and env_line.still_holds(seen, preview, code) => seen
     :started(_) | :uncertain(_) => Evidence { name }
   }
 

@@ -6,8 +6,8 @@ import ./launch { Ending, Outcome }
 
 // These are the codes that env and timeout use.
 pub const launcher_failed: u8 = 125
-const cannot_start: u8 = 126
-const not_found: u8 = 127
+pub const cannot_start: u8 = 126
+pub const not_found: u8 = 127
 
 pub type Verdict =
   | ran(Ending)
