@@ -58,4 +58,10 @@ if can_close_folders; then
   chmod 600 app
   expect_cause 126 './app is a folder that you may not enter' ./link1
   expect_repair_works ./link1
+
+  # The working folder may be closed too, as after sudo -u in someone else's home.
+  in_closed_folder() (cd app && chmod 600 . && "$@")
+  as_ordinary_user=(in_closed_folder "${as_ordinary_user[@]}")
+  expect_cause 126 "$(pwd -P)/app is a folder that you may not enter" bin/tool
+  chmod 700 app
 fi
