@@ -40,6 +40,10 @@ expect_cause 126 './link1 is one link too many' ./link41
 # The kernel follows the links in /proc, though they can't be read.
 expect_cause 127 '/proc/self/cwd/app/lib does not exist' /proc/self/cwd/app/bin/../lib
 
+# My shell doesn't have the launcher's descriptors, so a repair has to name the file itself.
+printf '#!/bin/sh\n' > redirected
+expect_cause 126 "$(pwd -P)/redirected is a file that you may not execute" /dev/stdin < redirected
+
 # However odd the name, the suggested command repairs that file and does nothing else.
 for name in plain -R "it's \$(touch planted)" $'two\nlines\r\xff\e[2J\\'; do
   printf '#!/bin/sh\n' > "./$name"
