@@ -10,6 +10,8 @@ pub const max_links = 40
 pub const max_name_bytes = 255
 pub const max_path_bytes = 4095
 
+const working_folder_link = "/proc/self/cwd"
+
 // `path` has no links left in it, apart from those in /proc. It begins with a slash or a dot, so
 // that no command takes it for an option.
 pub data Place { path: Text, metadata: Metadata }
@@ -70,6 +72,12 @@ fn Walker.follow(edit self, folder: Str, link: Str, edit steps: List<Step>) -> P
   @link_count += 1
 
   target = system.decode_file_name(file_details.link_target(system.any_path(link))) catch _ {
+    // A repair is pasted into a shell, whose descriptors aren't the launcher's.
+    if folder is "/proc/self/fd" | "/proc/thread-self/fd" and by_own_name(link) is some(named) {
+      steps.push(:link(link, named.path))
+      return named
+    }
+
     // The links in /proc can't be read, and needn't lead to a name. The kernel can follow them.
     @opaque_links.push(link)
     return start_at(link)
@@ -110,8 +118,21 @@ fn look_in(folder: Place, name: Str) -> Place {
 fn start_at(path: Str) -> Place {
   match FileInfo.stat(:path(system.any_path(path)), true) {
     :ok(metadata) => Place { path, metadata }
+
+    // Not even its dot can be looked up in a closed folder.
+    :failed(:denied) if path == "." => {
+      by_own_name(working_folder_link) else start_at(working_folder_link)
+    }
     :failed(reason) => fail obstacle(path, :unexamined(reason))
   }
+}
+
+// Returns what a link in /proc leads to, if this user can also reach that by an ordinary path.
+fn by_own_name(link: Str) -> Place? {
+  :ok(path) = Disk.real_path(system.any_path(link)) else return none
+  :ok(metadata) = FileInfo.stat(:path(system.any_path(path)), true) else return none
+  :ok(linked) = FileInfo.stat(:path(system.any_path(link)), true) else return none
+  if metadata.is_same_file(linked) { Place { path, metadata } } else { none }
 }
 
 // Whether the kernel refuses to let this user execute the file, or search the folder. Unlike a

@@ -30,12 +30,15 @@ for obstacle, (route, start) in itertools.product(OBSTACLES, ROUTES):
 
     command = [PROGRAM, route.format(descriptor) + FILE.removeprefix(start)]
     report = subprocess.run(command, pass_fds=[descriptor], capture_output=True, text=True).stderr
-    repair = report.splitlines()[-1]
     context = f"{obstacle}, by {route} from {start}:\n{report}"
-    assert repair.startswith(("  chmod ", "  sed ")), context
-    assert subprocess.call(["/bin/bash", "-c", repair]) == 0, context
+    if (obstacle, start) == ("closed folder", FILE):
+        assert report == "", context  # This route begins beyond the folder.
+    else:
+        repair = report.splitlines()[-1]
+        assert repair.startswith(("  chmod ", "  sed ")), context
+        assert subprocess.call(["/bin/bash", "-c", repair]) == 0, context
+        assert subprocess.call([PROGRAM, f"{TOP}/{FILE}"]) == 0, context
 
     os.chdir(TOP)
     os.close(descriptor)
-    assert subprocess.call([PROGRAM, FILE]) == 0, context
     remove_tree("a")
