@@ -45,6 +45,11 @@ with_path good expect_cause 127 "'' is an empty name" ''
 with_path good expect_cause 127 "\$'tool\\r' was not found on PATH" $'tool\r'
 expect_report 'carriage return'
 
+# If this script's line asked env for its namesake, the script would run itself for ever.
+program broken/python '#!/no/such/python\n'
+with_path broken expect_cause 127 '/no/such/python does not exist' python
+expect_report 'repair: Install it'
+
 program here '#!/bin/sh\n'
 with_path empty expect_cause 127 'here was not found on PATH' here
 expect_report 'repair: Name it as ./here'
