@@ -49,7 +49,7 @@ pub type Problem =
   | noexec_mount(mount_point: Text)
   | open_for_writing
   | carriage_return(interpreter: Text, ends_line: Bool)
-  | missing_interpreter(script: Text, namesake: Text?)  // PATH may have one of the same name.
+  | missing_interpreter(script: Text, has_argument: Bool, namesake_on_path: Text?)
   | unsplit_words(argument: Text)
   | bad_interpreter_line(LineError)
   | interpreter_loop(interpreter: Text)
@@ -89,7 +89,7 @@ pub fn Problem.explains(self, errno: Int) -> Bool {
 fn Problem.errnos(self) -> List<Errno> {
   match self {
     :empty_name | :not_on_path(_) | :missing | :broken_link(_, _) | :unsplit_words(_) => [:no_entry]
-    :carriage_return(_, _) | :missing_interpreter(_, _) | :missing_loader(_) => [:no_entry]
+    :carriage_return(_, _) | :missing_interpreter(_, _, _) | :missing_loader(_) => [:no_entry]
     :link_loop | :too_many_links | :interpreter_loop(_) | :too_many_scripts => [:too_deep]
     :not_folder => [:not_folder]
     :open_for_writing => [:text_busy]

@@ -105,11 +105,13 @@ pub fn explain(obstacle: Obstacle) -> Explanation {
       repair: "Give the file Unix line endings:",
       command: sed(if ends_line { `s/\r*$//` } else { `s/\r*$//; s/\r/\n/g` }, culprit),
     }
-    :missing_interpreter(script, namesake) => Explanation {
+    :missing_interpreter(script, has_argument, namesake) => Explanation {
       finding: "does not exist",
       detail: "It is the interpreter that the #! line of {quote(script)} names."
         + if obstacle.culprit.starts_with("/") { "" } else { relative_interpreter },
-      repair: if namesake is some(path) {
+      repair: if namesake is some(path) and has_argument {
+        "PATH has {quote(path)}, which could take its place in that line."
+      } else if namesake is some(path) {
         "PATH has {quote(path)}, so the line could be #!/usr/bin/env {quote(walk.last_name(path))}"
       } else {
         "Install it, or put the full path of an installed interpreter in that line."

@@ -16,8 +16,21 @@ pub fn trace(path: Str) -> Trace {
   claim result.path == path
 
   var found = Trace { path }
-  follow(path, edit found) catch obstacle { found.steps.push(:obstacle(obstacle)) }
+  follow(path, edit found) catch obstacle { found.steps.push(:obstacle(with_namesake(obstacle))) }
   found
+}
+
+// For a missing interpreter, adds the program of that name on PATH, unless that can't start either.
+// It may well be the script itself.
+fn with_namesake(obstacle: Obstacle) -> Obstacle {
+  :missing_interpreter(script, has_argument, _) = obstacle.problem else return obstacle
+  namesake = search.find_executable(walk.last_name(obstacle.culprit)) else return obstacle
+  var found = Trace { path: namesake }
+  follow(namesake, edit found) catch e {
+    if e.problem is not :unexamined(_) { return obstacle }
+  }
+
+  Obstacle { ..obstacle, problem: :missing_interpreter(script, has_argument, namesake) }
 }
 
 fn open_executable(path: Str, edit found: Trace) -> Place {
@@ -57,8 +70,10 @@ fn find_interpreter(script: Str, line: Shebang, edit found: Trace) -> Place {
       fail carriage_return(script, line.interpreter, line.argument is none)
     }
 
-    namesake = search.find_executable(walk.last_name(line.interpreter))
-    fail Obstacle { culprit: line.interpreter, problem: :missing_interpreter(script, namesake) }
+    fail Obstacle {
+      culprit: line.interpreter,
+      problem: :missing_interpreter(script, line.argument is not none, none),
+    }
   }
 }
 

@@ -22,7 +22,7 @@ test "a carriage return is blamed only if it's in the name that's missing" {
   expect trace("./first").obstacles()
     == [Obstacle { culprit: "./first", problem: :carriage_return("bin/sh\r", true) }]
   expect trace("./second").obstacles()
-    == [Obstacle { culprit: "gone/sh\r", problem: :missing_interpreter("./second", none) }]
+    == [Obstacle { culprit: "gone/sh\r", problem: :missing_interpreter("./second", false, none) }]
 }
 
 test "a loop of interpreters is found under any name" {
