@@ -14,6 +14,10 @@ program old_mac '#!/bin/sh\rexit 0\r'
 expect_cause 127 './old_mac has a carriage return in its #! line' ./old_mac
 expect_repair_works ./old_mac
 
+program padded '#!/bin/sh\r \nexit 0\n'
+expect_cause 127 './padded has a carriage return in its #! line' ./padded
+expect_repair_works ./padded
+
 program marked '\xef\xbb\xbf#!/bin/sh\n'
 expect_cause 126 './marked has a byte order mark' ./marked
 expect_repair_works ./marked
