@@ -26,6 +26,14 @@ def check_namesake(name, argument, is_usable):
         assert launch("./job").stdout == meant, report
 
 
+def check_line_ending(line, ending):
+    put("job", f"{line}{ending}\n")
+    report = launch("./job").stderr
+    assert "cause: ./job has a carriage return" in report, report
+    subprocess.run(["/bin/bash", "-c", report.splitlines()[-1]], check=True)
+    assert launch("./job").stdout == "./job\n", f"{ending!r} wasn't mended by\n{report}"
+
+
 put("bin/lang", '#!/bin/sh\necho "$@"\n')
 put("bin/broken", "#!/gone/other\n")
 put("bin/caller", "#!./job\n")
@@ -34,3 +42,7 @@ os.symlink("/usr/bin/env", "bin/env")
 for name, words in itertools.product(["lang", "broken", "caller", "itself"], ["", "-e", "-e -u"]):
     check_namesake(name, words, name == "lang")
 check_namesake("env", "lang", True)
+
+for line in "#!bin/lang", "#!/usr/bin/env lang":
+    for tail in sorted(set(map("".join, itertools.product(["", *"\r\n\t "], repeat=3)))):
+        check_line_ending(line, "\r" + tail)
