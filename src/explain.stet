@@ -103,7 +103,7 @@ pub fn explain(obstacle: Obstacle) -> Explanation {
       finding: "has a carriage return in its #! line",
       detail: "The return is taken as part of the name, so the search is for {quote(interpreter)}.",
       repair: "Give the file Unix line endings:",
-      command: sed(if ends_line { `s/\r*$//` } else { `s/\r*$//; s/\r/\n/g` }, culprit),
+      command: sed(if ends_line { `s/\r\s*$//` } else { `s/\r*$//; s/\r/\n/g` }, culprit),
     }
     :missing_interpreter(script, has_argument, namesake) => Explanation {
       finding: "does not exist",

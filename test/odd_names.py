@@ -102,7 +102,7 @@ REPAIRS = {
     "file that you may not execute": lambda n: interpreter(n, WORKING, 0o644),
     "a program whose loader is": lambda n: loader(n, read(loader_of(TRUE)), 0o644),
     "(tried)": lambda n: [put(f"{n.entry}/{n.file}", WORKING, 0o644), path(n.entry), n.file][-1],
-    "sed -i 's/\\r*$//'": lambda n: script(n, "#!/bin/sh\r\n"),
+    "sed -i 's/\\r\\s*$//'": lambda n: script(n, "#!/bin/sh\r\n"),
     "s/\\r/\\n/g": lambda n: interpreter(n, "#!/bin/true\rexit\r"),
     "as far as env": lambda n: script(n, "#!/usr/bin/env sh\r\n"),
     "env -S": lambda n: script(n, "#!/usr/bin/env sh -e\n"),
