@@ -11,6 +11,10 @@ printf '[a][b c][][\xff\n]' | cmp - out
 expect_exit 125 "$PROGRAM" --args-from absent touch ran
 [ ! -e ran ]
 
+# A second file mustn't silently replace the first.
+expect_exit 125 "$PROGRAM" --args-from few --args-from /dev/null touch ran
+[ ! -e ran ]
+
 # The launcher's own complaints aren't part of a report, but no name can add a line to them either.
 for option in --args-from= --unknown; do
   expect_exit 125 "$PROGRAM" "$option"$'a\ncause: forged' true
