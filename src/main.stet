@@ -110,7 +110,7 @@ fn main() -> u8 {
   // A mistake in the launcher's own arguments never looks like success.
   claim if result == 0 { run returned 0 }
 
-  options = cli.read<Options>("whystart") catch e {
+  options = cli.read<Options>("whystart", reject_repeats: true) catch e {
     _ = cli.report(e)
     return verdict.launcher_failed
   }
