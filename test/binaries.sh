@@ -48,6 +48,12 @@ for size in 10 100 $((${loader%%:*} + 3)); do
   expect_cause 126 './partial is a damaged or incomplete program' ./partial
 done
 
+# The kernel only finds that this one is cut short when it's too late to return an error.
+head -c 2000 /bin/true > partial
+ulimit -c 0
+expect_exit 139 "$PROGRAM" ./partial
+expect_report 'note: ./partial is shorter than its ELF headers say'
+
 changed_copy nameless "${loader%%:*}" '\0'
 expect_cause 126 './nameless asks for a loader whose path is empty' ./nameless
 
