@@ -6,8 +6,14 @@ import ./formats { Format }
 import ./shebang { LineError, Shebang }
 
 // The steps from one path, in the order that the kernel takes them. `files` has the executable
-// files that were reached: the command's own, and then any interpreters and loader.
-pub data Trace { path: Text, steps: List<Step> = [], files: List<Text> = [] }
+// files that were reached: the command's own, and then any interpreters and loader. `cut_short` is
+// one of them that lacks some code or data, which the kernel finds too late to give an errno.
+pub data Trace {
+  path: Text,
+  steps: List<Step> = [],
+  files: List<Text> = [],
+  cut_short: Text? = none,
+}
 
 pub fn Trace.obstacles(self) -> List<Obstacle> {
   @steps.filter_map(step => if step is :obstacle(obstacle) { obstacle } else { none })

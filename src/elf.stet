@@ -4,6 +4,7 @@ import ./walk
 
 const magic = "\u{7f}ELF"
 const max_table_bytes = 65_536  // This limit is Linux's.
+const mapped_segment = 1        // PT_LOAD
 const loader_segment = 3        // PT_INTERP
 
 pub type Flaw = object_file | core_dump | empty_loader | damaged
@@ -70,6 +71,19 @@ pub fn Header.find_loader(self, table: [u8]) -> Span? {
   }
 
   none
+}
+
+// Whether some of what the kernel would map lies beyond the file's end.
+pub fn Header.is_cut_short(self, table: [u8], file_size: Int) -> Bool {
+  claim never panics
+
+  for entry in table.chunks(@layout.entry_size()) {
+    if @layout.read(entry, 0, 4) != mapped_segment { continue }
+    size = @layout.read_address(entry, 16, 32)
+    if size > 0 and @layout.read_address(entry, 4, 8) + size > file_size { return true }
+  }
+
+  false
 }
 
 // `stored` has the bytes that were read at `span`.

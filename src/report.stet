@@ -39,7 +39,9 @@ pub fn render(name: Str, verdict: Verdict, preview: Trace, evidence: Evidence) -
   match verdict {
     :ran(:exited(0)) => []
     :ran(ending) => {
-      ["{subject} started, and then {describe_ending(ending)}"] + carriage_return_lines(preview)
+      ["{subject} started, and then {describe_ending(ending)}"]
+        + carriage_return_lines(preview)
+        + cut_short_lines(preview)
     }
     :stopped_in_env(code, obstacle) => {
       ["{subject} started, but only as far as env, which exited with code {code}", "chain:"]
@@ -96,6 +98,17 @@ fn carriage_return_lines(preview: Trace) -> List<Text> {
   (script, line) = preview.last_script() else return []
   if line.argument?.ends_with("\r") != true { return [] }
   ["note: The #! line of {quote(script)} ends in a carriage return, which is passed on."]
+}
+
+// Such a program may die as it's loaded, or run until it needs what's missing.
+fn cut_short_lines(preview: Trace) -> List<Text> {
+  claim are_whole(result)
+
+  file = preview.cut_short else return []
+  [
+    "note: {quote(file)} is shorter than its ELF headers say, so it may never have run.",
+    "  Copy, download or build it again.",
+  ]
 }
 
 // Points out a working copy of the command that the broken one hides.

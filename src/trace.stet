@@ -47,7 +47,7 @@ fn follow(path: Str, edit found: Trace) {
       fail Obstacle { culprit: file.path, problem: :bad_interpreter_line(e) }
     }
 
-    line = parsed else return follow_binary(file.path, head, edit found)
+    line = parsed else return follow_binary(file, head, edit found)
     found.steps.push(:script(file.path, line))
     interpreter = find_interpreter(file.path, line, edit found)
     scripts.push(file)
@@ -84,7 +84,8 @@ pub fn carriage_return(script: Str, name: Str, is_last_word: Bool) -> Obstacle {
   Obstacle { culprit: script, problem: :carriage_return(name, ends_line) }
 }
 
-fn follow_binary(path: Str, head: [u8], edit found: Trace) {
+fn follow_binary(file: Place, head: [u8], edit found: Trace) {
+  path = file.path
   if not elf.is_elf(head) {
     fail Obstacle { culprit: path, problem: :wrong_format(formats.recognize(head)) }
   }
@@ -98,11 +99,12 @@ fn follow_binary(path: Str, head: [u8], edit found: Trace) {
 
   loader = read_loader_path(path, header) catch elf.Flaw(flaw) { fail bad_elf(path, flaw) }
   found.steps.push(:binary(path, loader))
+  check_size(file, header, edit found)
   if loader is some(named) { check_loader(named, path, header.machine, edit found) }
 }
 
 fn read_loader_path(path: Str, header: elf.Header) -> Text? {
-  span = try header.find_loader(read_bytes(path, header.table.at, header.table.size))
+  span = try header.find_loader(read_table(path, header))
   elf.loader_path(span, read_bytes(path, span.at, span.size))
 }
 
@@ -112,16 +114,29 @@ fn check_loader(loader: Str, program: Str, machine: u16, edit found: Trace) {
     fail Obstacle { culprit: loader, problem: :missing_loader(program) }
   }
 
-  if not is_loader_for(machine, file.path) {
-    fail Obstacle { culprit: file.path, problem: :bad_loader(program) }
-  }
+  header = read_loader_header(machine, file.path)
+    else fail Obstacle { culprit: file.path, problem: :bad_loader(program) }
+  check_size(file, header, edit found)
 }
 
-fn is_loader_for(machine: u16, path: Str) -> Bool {
+// Returns none unless the file can be a loader for this machine.
+fn read_loader_header(machine: u16, path: Str) -> elf.Header? {
   head = read_bytes(path, 0, shebang.head_bytes)
-  header = elf.parse_header(head) catch _ { return false }
-  header.machine == machine
-    and read_bytes(path, header.table.at, header.table.size).size == header.table.size
+  header = elf.parse_header(head) catch _ { return none }
+  if header.machine != machine or read_table(path, header).size != header.table.size { return none }
+  header
+}
+
+fn check_size(file: Place, header: elf.Header, edit found: Trace) {
+  table = read_table(file.path, header)
+
+  // The table is whole by now, so the only flaw left is an offset or a size beyond any file's.
+  is_cut_short = header.is_cut_short(table, file.metadata.size) catch _ { true }
+  if is_cut_short { found.cut_short = file.path }
+}
+
+fn read_table(path: Str, header: elf.Header) -> List<u8> {
+  read_bytes(path, header.table.at, header.table.size)
 }
 
 fn bad_elf(path: Str, flaw: elf.Flaw) -> Obstacle {

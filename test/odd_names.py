@@ -6,6 +6,7 @@ bash reads back as the hostile name. A pasted repair has to change one file and 
 """
 import os
 import re
+import resource
 import subprocess
 
 from support import (PROGRAM, QUOTED, TRUE, can_close_folders, loader_of, put, read, read_words,
@@ -88,6 +89,8 @@ SCENES = {
     "It is the loader": lambda n: script(n, with_loader(n.entry)),
     "is not a loader": lambda n: loader(n, "x" * 100),
     "is a damaged": lambda n: script(n, "\x7fELF"),
+    "is shorter than": lambda n: script(n, TRUE[:2000]),
+    "could take its place": lambda n: [hidden_copy(n), script(n, f"#!/gone/{n.word} -e\n")][-1],
     "which is also on PATH": hidden_copy,
     "was not found on PATH.\nrepair": lambda n: [path(n.entry), n.file][-1],
     "Name it as": lambda n: [path(n.entry), script(n, WORKING)[2:]][-1],
@@ -155,6 +158,7 @@ def swap_names(word, names):
     return word
 
 
+resource.setrlimit(resource.RLIMIT_CORE, (0, 0))  # A program that's cut short crashes.
 for phrase, scene in {**SCENES, **REPAIRS}.items():
     model = play(scene, HARMLESS, phrase in REPAIRS)
     assert phrase in model, f"expected {phrase!r} in\n{model}"
