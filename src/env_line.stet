@@ -57,6 +57,12 @@ pub fn foresee(preview: Trace) -> Evidence? {
 // Whether env exited as was foreseen, and nothing in its way has changed. Call it once the command
 // has ended, since a file that was changed in between may have let env through.
 pub fn still_holds(foreseen: Evidence, preview: Trace, exit_code: u8) -> Bool {
+  claim if result {
+    every earlier in foreseen.traces {
+      any trace.trace(_) returned again { again == earlier }
+    }
+  }
+
   exit_code == foreseen_exit_code(foreseen.traces)
     and trace.trace(preview.path) == preview
     and foreseen.traces.all(earlier => trace.trace(earlier.path) == earlier)

@@ -45,6 +45,9 @@ fn run(words: [Text]) -> u8 {
       and any search.choose(sought) returned file { sought == words[0] and file == launched }
   }
 
+  // It's always tried, unless the search found nothing.
+  claim exec.start called or search.choose(words[0]) returned none
+
   // The report is about a command that started exactly when one did.
   claim before report.render(_, told, _, _) {
     (told is :ran(_) | :stopped_in_env(_, _)) == (exec.start returned :started(_))
@@ -58,6 +61,17 @@ fn run(words: [Text]) -> u8 {
           and report.says(line, quote(words[0]), "did not start")
             == (launch.launch never called or launch.launch returned :refused(_))
       }
+  }
+
+  // What's blamed for a refusal was found for this command, and gives the kernel's own errno.
+  claim before report.render(_, told, _, _) {
+    if told is :blocked(errno, obstacle) {
+      obstacle.problem.explains(errno)
+        and every launch.launch(_, _, _) returned outcome { outcome == :refused(errno) }
+        and any evidence.gather(given, _, _) returned held {
+          given == words and held.suspects.has(obstacle)
+        }
+    }
   }
 
   // Env is blamed only for an obstacle that was seen before the launch, and again after it.
@@ -76,6 +90,10 @@ fn run(words: [Text]) -> u8 {
   // The command's exit code is passed on, and no other way of ending looks like success.
   claim every launch.launch(_, _, _) returned outcome {
     if outcome is :started(:exited(code)) { result == code }
+  }
+
+  claim every launch.launch(_, _, _) returned outcome {
+    if outcome is :started(:killed(signal)) { result == 128 + signal }
   }
 
   claim if result == 0 { launch.launch returned :started(:exited(0)) }

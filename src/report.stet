@@ -17,6 +17,11 @@ pub spec fn says(line: [u8], quoted_name: [u8], news: [u8]) -> Bool {
   line.starts_with("whystart: ".bytes + quoted_name + [' '] + news)
 }
 
+// Whether one of these lines gives `culprit` as the cause.
+spec fn blames(lines: [Text], culprit: [u8]) -> Bool {
+  any line in lines { line.bytes.starts_with("cause: ".bytes + culprit + [' ']) }
+}
+
 // Returns no lines for a command that ran and succeeded. `preview` is the trace that was made
 // before the launch.
 pub fn render(name: Str, verdict: Verdict, preview: Trace, evidence: Evidence) -> List<Text> {
@@ -34,6 +39,10 @@ pub fn render(name: Str, verdict: Verdict, preview: Trace, evidence: Evidence) -
       :uncertain(_) => says(first, quote(name), "may or may not have started")
     }
   }
+
+  // The culprit that was decided on is the one that's named.
+  claim if verdict is :blocked(_, obstacle) { blames(result, name_culprit(obstacle)) }
+  claim if verdict is :stopped_in_env(_, obstacle) { blames(result, name_culprit(obstacle)) }
 
   subject = "whystart: {quote(name)}"
   match verdict {
@@ -137,6 +146,7 @@ fn describe_step(step: Step) -> Text {
 
 fn diagnosis_lines(obstacle: Obstacle) -> List<Text> {
   claim are_whole(result)
+  claim blames(result, name_culprit(obstacle))
 
   explanation = explain(obstacle)
   var lines: List<Text> = ["cause: {name_culprit(obstacle)} {explanation.finding}."]
