@@ -3,7 +3,20 @@
 ## Open questions about the spec
 - **Did a script start if `#!/usr/bin/env NAME` can't find NAME?** The kernel did start env, so the
   report says that it started, and passes env's exit code on. It names NAME as the obstacle only if
-  that obstacle was seen before the launch, and env then exits with 126 or 127.
+  that obstacle was seen both before and after the launch, and env's exit code is the one that it
+  would give. An interpreter that comes and goes in between is still missed. Only tracing the command
+  would be sure, and that would stop set-user-ID programs and debuggers from working.
+- **Did a program start if it's cut short after its headers?** The kernel kills it with SIGSEGV and
+  gives no errno, so the report says that it started, and names the file in a note. The alternative is
+  to say that it didn't, which would be wrong for one that ran until it needed the missing part.
+- **Should `#!/usr/bin/env node --x=1` be launched?** Env takes those words for a variable, and runs
+  the script again for ever, as it does without the launcher. It's launched, with no diagnosis. The
+  alternative is to refuse it, though the kernel wouldn't.
+- **Should the launcher stay to report how the command ended?** It does, and it can't tell who sent a
+  signal. So one that's sent to the whole process group may arrive twice, as may Ctrl-C when no stream
+  is a terminal. When one is, `kill -INT` of the launcher alone is lost. A shell doesn't see a command
+  that stops only itself, and a stream that the command closes stays open. Replacing the launcher
+  with the command would mend these, but lose the "started" line and the diagnosis of env.
 - **How can a launcher be given arguments that are too large to launch anything?** It can't, on its
   own command line. So `--args-from FILE` reads more of them from a file.
 - **Should a command be launched if it can't be given all that it would inherit?** It is if that's
@@ -34,7 +47,15 @@
   `-S` and a plain name.
 - Env is blamed only if every candidate for NAME has an obstacle. The cause is then the one at which
   env gave up, such as a loop of links, or else that of the file that the rules above would choose.
+  A path of over 4,095 bytes doesn't count, since env may then look elsewhere.
 - Arguments from `--args-from` come after those on the command line. The command's name is argument 0.
+  The option may be given once. Its file is read whole, at some 200 bytes of memory for each argument.
+- If the arguments are too large together, the cause is unknown when a file in the chain can't be read,
+  or a variable repeats a name, lacks one or has a slash in it. Without /proc such a variable isn't
+  noticed, and the wrong argument may be named.
+- A program on PATH is suggested in place of a missing interpreter only if nothing is found in its way.
+- A descriptor's file, as in /dev/stdin, and a closed working folder are named by their full paths. If
+  this user can't reach them that way, they keep their names in /proc/self.
 - A signal that would end the launcher is passed on to the command, but SIGINT and SIGQUIT aren't if
   a standard stream is a terminal, which sends them to the command itself. SIGKILL, SIGABRT and the
   faults can't be caught, and kill both. The launcher ignores SIGPIPE and SIGXFSZ.
