@@ -50,10 +50,10 @@
   A path of over 4,095 bytes doesn't count, since env may then look elsewhere.
 - Arguments from `--args-from` come after those on the command line. The command's name is argument 0.
   The option may be given once. Its file is read whole, at some 200 bytes of memory for each argument.
-- If the arguments are too large together, the cause is unknown when a file in the chain can't be read,
-  or a variable repeats a name, lacks one or has a slash in it. Without /proc such a variable isn't
-  noticed, and the wrong argument may be named.
-- A program on PATH is suggested in place of a missing interpreter only if nothing is found in its way.
+- If the arguments are too large together, the cause is unknown when a file in the chain can't be
+  read, or a variable repeats a name, lacks one or has a slash in it. Without /proc such a variable
+  isn't noticed, and the wrong argument may be named.
+- A program on PATH is suggested for a missing interpreter only if nothing is found in its way.
 - A descriptor's file, as in /dev/stdin, and a closed working folder are named by their full paths. If
   this user can't reach them that way, they keep their names in /proc/self.
 - A signal that would end the launcher is passed on to the command, but SIGINT and SIGQUIT aren't if
