@@ -1,0 +1,26 @@
+#!/usr/bin/env python3
+"""The time that a diagnosis takes with a very large environment."""
+import resource
+import subprocess
+
+from support import PROGRAM, put
+
+
+def launch(words, variables):
+    """Returns the report, and the seconds of work, which a busy machine changes little."""
+    def spent():
+        return sum(resource.getrusage(resource.RUSAGE_CHILDREN)[:2])
+
+    before = spent()
+    result = subprocess.run([PROGRAM, *words], env={**variables, "PATH": "/usr/bin:/bin"},
+                            capture_output=True, text=True)
+    return result.stderr, spent() - before
+
+
+# This gives 2 MiB for the arguments and the variables.
+resource.setrlimit(resource.RLIMIT_STACK, (8 << 20, 8 << 20))
+put("many", ("x" * 1000 + "\0") * 2200)
+
+report, seconds = launch(["--args-from", "many", "true"], {f"V{n}": "" for n in range(80_000)})
+assert "\ncause: argument 821 " in report, report
+assert seconds < 2, f"the diagnosis took {seconds:.1f} s"
