@@ -1,5 +1,6 @@
 #!/usr/bin/env python3
 """The time that a diagnosis takes with a very large environment."""
+import itertools
 import resource
 import subprocess
 
@@ -24,3 +25,15 @@ put("many", ("x" * 1000 + "\0") * 2200)
 report, seconds = launch(["--args-from", "many", "true"], {f"V{n}": "" for n in range(80_000)})
 assert "\ncause: argument 821 " in report, report
 assert seconds < 2, f"the diagnosis took {seconds:.1f} s"
+
+# Whatever the variables and the obstacle, eight times as many take about eight times as long.
+put("long", "x" * 32 * resource.getpagesize())
+put("script", "#!/bin/true\n")
+put("lost", "#!/usr/bin/env gone\n")
+CASES = [["true"], ["gone"], ["./lost"], ["--args-from", "long", "true"],
+         ["--args-from", "many", "true"], ["--args-from", "many", "./script"]]
+VARIABLES = [("V{}", ""), ("{}\udcff", "a=\udcfe"), ("a/{}", "b")]
+for words, (name, value) in itertools.product(CASES, VARIABLES):
+    few, many = (launch(words, {name.format(n): value for n in range(count)})[1]
+                 for count in (10_000, 80_000))
+    assert many < 16 * few + 0.5, f"{words} with {name!r} went from {few:.2f} s to {many:.2f} s"
