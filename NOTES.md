@@ -38,7 +38,7 @@
   The option may be given once. Its file is read whole, at some 200 bytes of memory for each argument.
 - If the arguments are too large together, the cause is unknown when a file in the chain can't be
   read, or a variable repeats a name, lacks one or has a slash in it. Without /proc such a variable
-  isn't noticed, and the wrong argument may be named.
+  isn't noticed, so the wrong argument may be named, and tens of thousands of variables take seconds.
 - A program on PATH is suggested for a missing interpreter only if nothing is found in its way.
 - A descriptor's file, as in /dev/stdin, and a closed working folder are named by their full paths. If
   this user can't reach them that way, they keep their names in /proc/self.
@@ -58,4 +58,5 @@
   such a descriptor. Without /proc it can't be seen, and is dropped.
 - A standard stream that was closed reaches the command as /dev/null, on which reads or writes fail.
 - Variables whose names begin with `STET_` may arrive in another order. One of them is dropped if it
-  has a slash in its name, has no `=`, or repeats an earlier name.
+  has a slash in its name, has no `=`, or repeats an earlier name. The runtime is slow to pass on
+  thousands of these: 20,000 take 2 seconds.

@@ -73,13 +73,31 @@ fn first_overflow(costs: [Int], room: Int) -> Size? {
 // still inherits it, so this is none if the kernel holds other bytes than were counted.
 fn environment_bytes() -> Int? {
   names = Env.names()
+  values = stored_values()
   counted = names.sum(name => {
-    value: Str = Env.get_any(name) else ""
+    value: Str = values.get(name) else Env.get_any(name) else ""
     string_bytes("{name}={value}")
   })
 
   if stored_environment_bytes() is some(stored) and stored != counted { return none }
   counted + names.size * pointer_bytes
+}
+
+// Returns what `Env.get_any` would give for each name, or nothing if /proc can't be read. That call
+// goes through all the variables each time, which is too slow to do for every one of them.
+fn stored_values() -> Map<Text, Text> {
+  var values = Map<Text, Text>()
+  for variable in stored_variables() else [] {
+    (name, some(value)) = variable.cut('=') else continue
+    if not name.has('/') and not values.has(name) { values[name] = value }
+  }
+
+  values
+}
+
+// Returns each NAME=VALUE that the kernel holds, including those that the runtime hides.
+fn stored_variables() -> List<Text>? {
+  split(io.read("/proc/self/environ") catch _ { return none })
 }
 
 // This reads env_start and env_end, which are fields 50 and 51 in proc_pid_stat(5).
