@@ -31,7 +31,7 @@ program bare 'touch ran\n'
 expect_cause 126 './bare is text with no #! line' ./bare
 [ ! -e ran ]
 
-for line in '#!' '#! \n'; do
+for line in '#!' '#! \n' "#!$(printf %200s)\necho hello\n"; do
   program blank "$line"
   expect_cause 126 './blank has a #! line that names no interpreter' ./blank
 done
@@ -39,7 +39,14 @@ done
 program longest "#!$(printf '/%.0s' {1..247})bin/sh\n"
 expect_exit 0 "$PROGRAM" ./longest
 program too_long "#!$(printf '/%.0s' {1..248})bin/sh\n"
-expect_cause 126 './too_long names an interpreter whose path is too long' ./too_long
+expect_cause 126 './too_long has a #! line that is too long' ./too_long
+
+for blanks in 247 300; do
+  program wide "#!$(printf "%${blanks}s")/bin/sh\necho hello\n"
+  expect_cause 126 './wide has a #! line that is too long' ./wide
+  expect_report 'first 256 bytes'
+  expect_report 'Remove any blanks before the path, or use a shorter path'
+done
 
 program inner '#!/no/such/python -u\n'
 program outer '#!./inner\n'
