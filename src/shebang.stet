@@ -12,9 +12,17 @@ pub data Shebang { interpreter: Text, argument: Text? = none }
 
 pub type LineError = no_interpreter | cut_off
 
+// Whether Linux reads all that it will of a script, and sees neither the line nor a word end.
+spec fn runs_out(head: [u8]) -> Bool {
+  head.size >= 256 and every at in 2..256 {
+    head[at] is not '\n' | 0 and if at > 2 and head[at] is ' ' | '\t' { head[at - 1] is ' ' | '\t' }
+  }
+}
+
 // `head` is the start of a file. Returns none if that isn't a script.
 pub fn parse(head: [u8]) -> Shebang? {
   claim never panics
+  claim (fails LineError.cut_off) == (head.starts_with("#!") and runs_out(head))
 
   rest = try head.first_items(head_bytes).strip_prefix("#!")
   end = rest.find_where(byte => byte is '\n' | 0) else rest.size
