@@ -128,9 +128,10 @@ pub fn explain(obstacle: Obstacle) -> Explanation {
       repair: "Put the interpreter's path after the #!, as in #!/bin/sh.",
     }
     :bad_interpreter_line(:cut_off) => Explanation {
-      finding: "names an interpreter whose path is too long",
-      detail: "Linux reads only the first {shebang.head_bytes} bytes of a script.",
-      repair: "Move the interpreter to a shorter path, or name a link to it.",
+      finding: "has a #! line that is too long",
+      detail: "Linux reads only the first {shebang.head_bytes} bytes of a script, "
+        + "and the interpreter's path has to end within them.",
+      repair: "Remove any blanks before the path, or use a shorter path, such as a link's.",
     }
     :interpreter_loop(interpreter) => Explanation {
       finding: "closes a loop of interpreters",

@@ -27,11 +27,10 @@ pub fn parse(head: [u8]) -> Shebang? {
   rest = try head.first_items(head_bytes).strip_prefix("#!")
   end = rest.find_where(byte => byte is '\n' | 0) else rest.size
   start = rest[..end].skip(0, blanks)
-  if start == end { fail LineError.no_interpreter }
-
   name_size = rest[start..end].find_in(blanks) else end - start
   name_end = start + name_size
   if "#!".size + name_end == head_bytes { fail LineError.cut_off }
+  if start == end { fail LineError.no_interpreter }
   interpreter = system.decode_file_name(rest[start..name_end])
 
   // If the line fills the kernel's buffer, its last byte is overwritten to end the string.
