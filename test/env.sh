@@ -22,6 +22,13 @@ expect_repair_works ./unsplit
 program unsplit '#!/usr/bin/env sh /dev/null\n'
 expect_cause 127 "./unsplit gives env 'sh /dev/null' as one name" ./unsplit
 
+# Linux only drops the blanks at the end of a line if a line feed follows them.
+program unended '#!/usr/bin/env sh '
+expect_cause 127 "./unended gives env 'sh ' as one name" ./unended
+expect_repair_works ./unended
+program unended '#!/usr/bin/env '
+expect_only_its_exit_code 127 ./unended
+
 program job '#!/usr/bin/env -S lang -x\nexit 127\n'
 expect_cause 127 'lang was not found on PATH' ./job
 printf '#!/bin/sh\n' > first/lang
