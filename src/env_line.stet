@@ -95,7 +95,9 @@ fn wanted_name(line: Shebang) -> Text? {
 // These have a meaning after -S. The last is a vertical tab, which splits words for env alone.
 const special = ascii_set("$\\'\"#\u{b}")
 
-fn is_operand(word: Str) -> Bool { not word.starts_with("-") and not word.has('=') }
+fn is_operand(word: Str) -> Bool {
+  not word.is_empty() and not word.starts_with("-") and not word.has('=')
+}
 
 // A file in no known format doesn't stop env, which hands it to a shell. Nor need a path that's too
 // long, since glibc may try the working folder in its place.

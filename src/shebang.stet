@@ -34,8 +34,12 @@ pub fn parse(head: [u8]) -> Shebang? {
   interpreter = system.decode_file_name(rest[start..name_end])
 
   // If the line fills the kernel's buffer, its last byte is overwritten to end the string.
-  last = min(end, head_bytes - "#!".size - 1)
-  argument = rest[name_end..last].trim_chars(blanks)
-  if argument.is_empty() { return Shebang { interpreter } }
+  last = head_bytes - "#!".size - 1
+  tail = rest[name_end..min(end, last)]
+
+  // Blanks before an earlier NUL or the file's end aren't dropped, so the argument may be empty.
+  is_trimmed = end >= last or rest.get(end) == '\n'
+  argument = if is_trimmed { tail.trim_chars(blanks) } else { tail[tail.skip(0, blanks)..] }
+  if tail.is_empty() or (is_trimmed and argument.is_empty()) { return Shebang { interpreter } }
   Shebang { interpreter, argument: system.decode_file_name(argument) }
 }

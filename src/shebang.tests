@@ -6,6 +6,8 @@ expect parse("#!/bin/sh  -e -u \n") == Shebang { interpreter: "/bin/sh", argumen
 expect parse("#!/bin/sh\r\n") == Shebang { interpreter: "/bin/sh\r" }
 expect parse("#!/bin/sh \r\n") == Shebang { interpreter: "/bin/sh", argument: "\r" }
 expect parse("#!/bin/sh\0 -e\n") == Shebang { interpreter: "/bin/sh" }
+expect parse("#!/bin/sh -e ") == Shebang { interpreter: "/bin/sh", argument: "-e " }
+expect parse("#!/bin/sh \0\n") == Shebang { interpreter: "/bin/sh", argument: "" }
 expect parse("#!") fails LineError.no_interpreter
 expect parse("#! \n/bin/sh") fails LineError.no_interpreter
 
