@@ -1,0 +1,81 @@
+#!/usr/bin/env python3
+"""Asks the real env which scripts it runs again for ever, and compares the launcher's refusals."""
+import itertools
+import os
+import subprocess
+import sys
+
+from support import PROGRAM, note_skipped, put
+
+VARIABLES = {"PATH": "bin:/usr/bin:/bin", "LC_ALL": "C"}
+ROUNDS = 12  # Nothing here that ends takes half as many.
+
+
+def count_rounds(words, variables):
+    """Runs a command directly, and has the loader announce each program that it becomes."""
+    rounds = 0
+    with subprocess.Popen(words, env={**variables, "LD_SHOW_AUXV": "1"}, stdout=subprocess.PIPE,
+                          stderr=subprocess.DEVNULL) as command:
+        while rounds < ROUNDS and (line := command.stdout.readline()):
+            rounds += line.startswith(b"AT_EXECFN")
+        command.kill()
+    return rounds
+
+
+def launch(words, variables=VARIABLES):
+    return subprocess.run([PROGRAM, "--", *words], env=variables, capture_output=True, text=True,
+                          timeout=30)
+
+
+def check(words, script, variables=VARIABLES):
+    """The command is refused if it never ends, and otherwise does just what it does directly."""
+    loops = count_rounds(words, variables) == ROUNDS
+    result = launch(words, variables)
+    context = f"{words} with {open(script).readline()!r} gave\n{result.stderr}"
+    if loops:
+        assert (result.returncode, result.stdout) == (126, ""), context
+        cause = result.stderr.replace("'", "").split("\ncause: ")[-1]
+        assert cause.startswith(f"./{script} would be run again by env for ever."), context
+    else:
+        direct = subprocess.run(words, env=variables, capture_output=True, text=True)
+        assert (result.returncode, result.stderr[:len(direct.stderr)]) == (
+            direct.returncode, direct.stderr), context
+        assert "did not start" not in result.stderr, context
+    return loops
+
+
+if count_rounds(["/bin/true"], {}) != 1:
+    note_skipped("this system's loader can't announce a program")
+    sys.exit()
+
+# Each has a script's own path, and a way to spell it. Env finds bin/echo in place of ./echo.
+PLACES = [("job", "./job"), ("job", os.path.abspath("job")), ("echo", "echo"), ("a=b", "./a=b"),
+          ("c=d/job", "c=d/job"), ("-d/job", "-d/job"), ("job", "./e=f"), ("a=b", "./plain")]
+ARGUMENTS = ["", " ", " A=b", " A=b sh", "\tsh --x=1 ", " =", " PATH=/gone", " A=b\r", " \r",
+             " true", " -S A=b true", " --x=1", " " + "x" * 250 + "=", " A=" + "x" * 250]
+os.symlink("job", "e=f")
+os.symlink("a=b", "plain")
+os.symlink("/usr/bin/env", "link")
+put("bin/echo", "#!/bin/true\n")
+
+seen = set()
+for (script, spelled), argument, ending in itertools.product(PLACES, ARGUMENTS, ["\n", ""]):
+    put(script, f"#!/usr/bin/env{argument}{ending}")
+    if "/" in spelled:
+        seen.add(check([spelled, "true"], script))
+
+    # An interpreter is given the inner script's path, so the outer one's spelling doesn't matter.
+    # After a path with an = in it, env comes to this argument.
+    put("out=er", f"#!{spelled} true\n")
+    seen.add(check(["./out=er"], script))
+assert seen == {True, False}
+
+for env in "/bin/env", "./link", "//usr/bin/../bin/env", "/bin/true":
+    put("job", f"#!{env} A=b\n")
+    if os.path.exists(env):
+        assert check(["./job"], "job") == (env != "/bin/true")
+
+# A name that's found on PATH is given to env with its folder.
+for folder in "a=b.d", "-d", "other":
+    put(f"{folder}/found", "#!/usr/bin/env\n")
+    check(["found", "/bin/true"], f"{folder}/found", {"PATH": folder})
