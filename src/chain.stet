@@ -57,6 +57,7 @@ pub type Problem =
   | carriage_return(interpreter: Text, ends_line: Bool)
   | missing_interpreter(script: Text, has_argument: Bool, namesake_on_path: Text?)
   | unsplit_words(argument: Text)
+  | env_loop(Shebang)
   | bad_interpreter_line(LineError)
   | interpreter_loop(interpreter: Text)
   | too_many_scripts
@@ -112,6 +113,6 @@ fn Problem.errnos(self) -> List<Errno> {
     :bad_elf(:empty_loader) => [:denied]
     :bad_elf(:object_file | :core_dump) => [:bad_format]
     :bad_loader(_) => [:bad_library, :io_error]
-    :unexamined(_) => []
+    :env_loop(_) | :unexamined(_) => []
   }
 }

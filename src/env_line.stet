@@ -4,7 +4,7 @@ import ./chain { Obstacle, Trace }
 import ./errno { Errno }
 import ./evidence { Evidence }
 import ./search
-import ./shebang { Shebang }
+import ./shebang { Shebang, is_env }
 import ./trace
 import ./verdict
 import ./walk
@@ -78,7 +78,7 @@ fn foreseen_exit_code(traces: [Trace]) -> u8 {
 // Returns the command that the line has env run. It's none for any line that this can't be sure of,
 // such as one that sets PATH.
 fn wanted_name(line: Shebang) -> Text? {
-  if line.interpreter != "/usr/bin/env" and line.interpreter != "/bin/env" { return none }
+  if not is_env(line.interpreter) { return none }
   argument = try line.argument
   if argument.strip_prefix("-S") is some(words) {
     first = try words.words().first()

@@ -4,7 +4,7 @@ import ./chain { Clue, Obstacle, Permissions }
 import ./elf { Machine }
 import ./formats { Format }
 import ./quoting { is_one_line, quote }
-import ./shebang
+import ./shebang { Shebang }
 import ./trace
 import ./walk
 
@@ -123,6 +123,7 @@ pub fn explain(obstacle: Obstacle) -> Explanation {
       repair: "Have env split it:",
       command: sed(`1s/env/env -S/`, culprit),
     }
+    :env_loop(line) => explain_env_loop(line, culprit)
     :bad_interpreter_line(:no_interpreter) => Explanation {
       finding: "has a #! line that names no interpreter",
       repair: "Put the interpreter's path after the #!, as in #!/bin/sh.",
@@ -253,6 +254,32 @@ fn explain_denial(finding: Str, culprit: Str, permissions: Permissions) -> Expla
     detail,
     repair: if class == :owner { "Add the permission:" } else { "Have its owner or root run:" },
     command: "chmod {class.letter}+x {culprit}",
+  }
+}
+
+fn explain_env_loop(line: Shebang, culprit: Str) -> Explanation {
+  claim if is_one_line(culprit) { result.has_whole_lines() }
+
+  finding = "would be run again by env for ever"
+  if line.argument is some(argument) and argument.words().any(word => not word.has('=')) {
+    edit_line = if shebang.is_env(line.interpreter) {
+      `1s/env/env -S/`
+    } else {
+      `1s/#!\s*\S*/& -S/`
+    }
+
+    return Explanation {
+      finding,
+      detail: "Env takes all of {quote(argument)} for one variable, and the script for the command.",
+      repair: "Have env split the line's words:",
+      command: sed(edit_line, culprit),
+    }
+  }
+
+  Explanation {
+    finding,
+    detail: "Its #! line gives env no command, so env takes the script for one.",
+    repair: "Name an interpreter in that line, as in #!/usr/bin/env sh.",
   }
 }
 

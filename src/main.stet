@@ -3,9 +3,10 @@ import cli
 import exec
 import io
 import ./arguments
-import ./chain { Trace }
+import ./chain { Obstacle, Trace }
 import ./descriptors { Shortage }
 import ./env_line
+import ./env_loop
 import ./errno { Errno }
 import ./evidence { Evidence }
 import ./launch { Outcome }
@@ -13,7 +14,7 @@ import ./quoting { is_one_line, quote }
 import ./report
 import ./search
 import ./trace { trace }
-import ./verdict
+import ./verdict { Verdict }
 
 // Launches a command and, if it doesn't start, names the obstacle and suggests a repair.
 data Options {
@@ -45,8 +46,18 @@ fn run(words: [Text]) -> u8 {
       and any search.choose(sought) returned file { sought == words[0] and file == launched }
   }
 
-  // It's always tried, unless the search found nothing.
-  claim exec.start called or search.choose(words[0]) returned none
+  // It's always tried, unless the search found nothing or env would run a script for ever.
+  claim exec.start called or search.choose(words[0]) returned none or withhold called
+  claim before withhold(_, _, obstacle) {
+    any search.choose(sought) returned file {
+      sought == words[0] and any env_loop.find(traced) returned loop_found {
+        file == traced.path and loop_found == obstacle
+      }
+    }
+  }
+
+  // Such a script is never launched, and never looks like a success.
+  claim if withhold called { exec.start never called and result == 126 }
 
   // The report is about a command that started exactly when one did.
   claim before report.render(_, told, _, _) {
@@ -101,6 +112,8 @@ fn run(words: [Text]) -> u8 {
   name = words[0]
   chosen = search.choose(name)
   preview = chosen.map(path => trace(path)) else Trace { path: name }
+  if env_loop.find(preview) is some(obstacle) { return withhold(name, preview, obstacle) }
+
   foreseen = env_line.foresee(preview)
   outcome: Outcome = match chosen {
     some(path) => launch.launch(path, name, words[1..])
@@ -117,6 +130,16 @@ fn run(words: [Text]) -> u8 {
   decision = verdict.judge(outcome, found.suspects)
   for line in report.render(name, decision, preview, found) { io.print_error(line) }
   launch.end_like(outcome)
+  decision.exit_code()
+}
+
+// Reports a command that isn't to be launched.
+fn withhold(name: Str, preview: Trace, obstacle: Obstacle) -> u8 {
+  claim before report.render(_, told, _, _) { told == :withheld(obstacle) }
+
+  decision: Verdict = :withheld(obstacle)
+  found = env_loop.gather(name, preview)
+  for line in report.render(name, decision, preview, found) { io.print_error(line) }
   decision.exit_code()
 }
 

@@ -35,7 +35,7 @@ pub fn render(name: Str, verdict: Verdict, preview: Trace, evidence: Evidence) -
       :ran(:exited(code)) => says(first, quote(name), "started, and then exited with code {code}")
       :ran(:killed(_)) => says(first, quote(name), "started, and then was killed")
       :stopped_in_env(_, _) => says(first, quote(name), "started, but only as far as env")
-      :blocked(_, _) | :unexplained(_) => says(first, quote(name), "did not start")
+      :blocked(_, _) | :unexplained(_) | :withheld(_) => says(first, quote(name), "did not start")
       :uncertain(_) => says(first, quote(name), "may or may not have started")
     }
   }
@@ -43,6 +43,7 @@ pub fn render(name: Str, verdict: Verdict, preview: Trace, evidence: Evidence) -
   // The culprit that was decided on is the one that's named.
   claim if verdict is :blocked(_, obstacle) { blames(result, name_culprit(obstacle)) }
   claim if verdict is :stopped_in_env(_, obstacle) { blames(result, name_culprit(obstacle)) }
+  claim if verdict is :withheld(obstacle) { blames(result, name_culprit(obstacle)) }
 
   subject = "whystart: {quote(name)}"
   match verdict {
@@ -68,6 +69,12 @@ pub fn render(name: Str, verdict: Verdict, preview: Trace, evidence: Evidence) -
       "cause: unknown. Nothing that could be examined explains this error.",
       "repair: None is known. Check the system's log, its limits and any security policy.",
     ]
+    :withheld(obstacle) => {
+      ["{subject} did not start: it was not launched", "chain:"]
+        + candidate_lines(evidence)
+        + diagnosis_lines(obstacle)
+        + alternative_lines(evidence)
+    }
     :uncertain(reason) => ["{subject} may or may not have started. The launch broke: {reason}"]
   }
 }

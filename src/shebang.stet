@@ -10,6 +10,8 @@ const blanks = ascii_set(" \t")
 // is an ordinary character here.
 pub data Shebang { interpreter: Text, argument: Text? = none }
 
+pub fn is_env(path: Str) -> Bool { path is "/usr/bin/env" | "/bin/env" }
+
 pub type LineError = no_interpreter | cut_off
 
 // Whether Linux reads all that it will of a script, and sees neither the line nor a word end.

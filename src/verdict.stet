@@ -1,4 +1,4 @@
-// Decides what to tell the user. Whether the command started is the kernel's word alone.
+// Decides what to tell the user. Whether a launch started the command is the kernel's word alone.
 import system
 import ./chain { Obstacle }
 import ./errno { Errno }
@@ -14,6 +14,7 @@ pub type Verdict =
   | stopped_in_env(code: u8, Obstacle)
   | blocked(errno: Int, Obstacle)
   | unexplained(errno: Int)
+  | withheld(Obstacle)  // It wasn't launched, since it would never have got past env.
   | uncertain(system.FsError)
 
 // A trace only imitates the kernel, and files can change under it. So what it found are suspects,
@@ -61,6 +62,7 @@ pub fn Verdict.exit_code(self) -> u8 {
     :blocked(errno, _) | :unexplained(errno) => {
       if errno == Errno.no_entry.number { not_found } else { cannot_start }
     }
+    :withheld(_) => cannot_start
     :uncertain(_) => launcher_failed
   }
 }

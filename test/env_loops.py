@@ -2,6 +2,7 @@
 """Asks the real env which scripts it runs again for ever, and compares the launcher's refusals."""
 import itertools
 import os
+import re
 import subprocess
 import sys
 
@@ -34,8 +35,8 @@ def check(words, script, variables=VARIABLES):
     context = f"{words} with {open(script).readline()!r} gave\n{result.stderr}"
     if loops:
         assert (result.returncode, result.stdout) == (126, ""), context
-        cause = result.stderr.replace("'", "").split("\ncause: ")[-1]
-        assert cause.startswith(f"./{script} would be run again by env for ever."), context
+        cause = re.search(r"^cause: (\S+) would be run again by env for ever", result.stderr, re.M)
+        assert cause and os.path.abspath(cause[1].strip("'")) == os.path.abspath(script), context
     else:
         direct = subprocess.run(words, env=variables, capture_output=True, text=True)
         assert (result.returncode, result.stderr[:len(direct.stderr)]) == (

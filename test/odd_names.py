@@ -97,6 +97,7 @@ SCENES = {
     "takes ~ for": lambda n: [put(f"{n.entry}/job", WORKING), path(f"~/{n.entry}"), "job"][-1],
     "leads nowhere": lambda n: [path(link("gone", n.entry)), n.file][-1],
     "env looks for": lambda n: [path(n.entry), script(n, f"#!/usr/bin/env a{n.word}\n")][-1],
+    "for one variable": lambda n: script(n, f"#!/usr/bin/env A={n.word} sh\n"),
     "which is passed on": lambda n: script(n, f"#!/bin/false {n.word}\r\n"),
 }
 
@@ -109,6 +110,7 @@ REPAIRS = {
     "s/\\r/\\n/g": lambda n: interpreter(n, "#!/bin/true\rexit\r"),
     "as far as env": lambda n: script(n, "#!/usr/bin/env sh\r\n"),
     "env -S": lambda n: script(n, "#!/usr/bin/env sh -e\n"),
+    "for ever": lambda n: link(script(n, "#!/usr/bin/env A=b sh\n"), "job"),
     "byte order mark": lambda n: script(n, "\ufeff" + WORKING),
     "blank space": lambda n: link(script(n, "\n " + WORKING), n.entry),
 }

@@ -1,0 +1,52 @@
+// Finds a script whose #! line gives env no command. Env then takes the script's own path for the
+// command, and so runs it again for ever, with no error from the kernel.
+import ./chain { Obstacle, Trace }
+import ./evidence { Evidence }
+import ./search
+import ./shebang { is_env }
+import ./trace { trace }
+
+// Returns that script, if the launch is sure to come to it and never get past it.
+pub fn find(found: Trace) -> Obstacle? {
+  // It was read in a chain with nothing else in the way, and its line has no option or command.
+  claim if result is some(obstacle) {
+    found.cut_short is none
+      and every step in found.steps { step is not :obstacle(_) }
+      and any step in found.steps {
+        step is :script(path, line)
+          and path == obstacle.culprit
+          and if line.argument is some(word) { word.has('=') and not word.starts_with("-") }
+      }
+  }
+
+  if not found.obstacles().is_empty() or found.cut_short is not none { return none }
+  (script, line) = try found.last_script()
+  reaches_env =
+    is_env(line.interpreter) or found.steps.any(step => step is :binary(path, _) and is_env(path))
+  if not reaches_env or not reruns(line.argument, given_path(found)) { return none }
+  Obstacle { culprit: script, problem: :env_loop(line) }
+}
+
+// Traces each path that `name` may stand for. `preview` is the trace of the one that was chosen.
+pub fn gather(name: Str, preview: Trace) -> Evidence {
+  traces = search.candidates(name).map(path => {
+    var found = if path == preview.path { copy preview } else { trace(path) }
+    if find(found) is some(obstacle) { found.steps.push(:obstacle(obstacle)) }
+    found
+  })
+
+  evidence.of_traces(name, traces, preview.path)
+}
+
+// Whether `env ARGUMENT PATH` runs the file at that path. Env reads options, then variables, and
+// then a command, which it looks for on PATH unless it has a slash.
+fn reruns(argument: Str?, path: Str) -> Bool {
+  first: Str = argument else path
+  not first.starts_with("-") and argument?.has('=') != false and path.has('/') and not path.has('=')
+}
+
+// Linux gives an interpreter its script's path as the launch or the previous #! line spelled it.
+fn given_path(found: Trace) -> Text {
+  lines = found.steps.filter_map(step => if step is :script(_, line) { line } else { none })
+  lines.get(lines.size - 2)?.interpreter else found.path
+}
