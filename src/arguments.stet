@@ -21,14 +21,26 @@ data Limits { each_bytes: Int, total_bytes: Int }
 // Returns the argument that keeps `trace`'s file from starting, if any. The first of `words` is the
 // command's name.
 pub fn find_oversized(words: [Text], trace: Trace) -> Obstacle? {
+  check_sizes(words, count_other_bytes(words[0], trace), try find_limits())
+}
+
+// Whether the arguments are sure to fit, and to fit again when env runs the trace's last script.
+// That adds at most the words of each #! line, as a variable, a path or arguments with pointers.
+pub fn fit_again(words: [Text], trace: Trace) -> Bool {
+  limits = find_limits() else return false
+  environment = most_environment_bytes() else return false
+  script_count = trace.steps.count(step => step is :script(_, _))
+  again = trace.steps.sum(interpreter_bytes) + 2 * script_count * pointer_bytes
+  check_sizes(words, environment + added_bytes(words[0], trace) + again, limits) is none
+}
+
+fn find_limits() -> Limits? {
   :ok(memory) = Machine.memory() else return none
   :ok(stack_bytes, _) = Process.resource_limit(:stack) else return none
-  limits = Limits {
+  Limits {
     each_bytes: pages_per_argument * memory.page,
     total_bytes: (stack_bytes / 4).clamp(least_total_bytes, most_total_bytes),
   }
-
-  check_sizes(words, count_other_bytes(words[0], trace), limits)
 }
 
 // Returns what the kernel stores besides the arguments, or none if some of that can't be seen.
@@ -81,6 +93,12 @@ fn environment_bytes() -> Int? {
 
   if stored_environment_bytes() is some(stored) and stored != counted { return none }
   counted + names.size * pointer_bytes
+}
+
+// This counts the hidden variables too, though the command may not inherit them all.
+fn most_environment_bytes() -> Int? {
+  variables = stored_variables() else return environment_bytes()
+  variables.sum(variable => string_bytes(variable) + pointer_bytes)
 }
 
 // Returns what `Env.get_any` would give for each name, or nothing if /proc can't be read. That call

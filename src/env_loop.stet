@@ -1,13 +1,15 @@
 // Finds a script whose #! line gives env no command. Env then takes the script's own path for the
 // command, and so runs it again for ever, with no error from the kernel.
+import ./arguments
 import ./chain { Obstacle, Trace }
 import ./evidence { Evidence }
 import ./search
 import ./shebang { is_env }
 import ./trace { trace }
 
-// Returns that script, if the launch is sure to come to it and never get past it.
-pub fn find(found: Trace) -> Obstacle? {
+// Returns that script, if the launch is sure to come to it and never get past it. The first of
+// `words` is the command's name.
+pub fn find(words: [Text], found: Trace) -> Obstacle? {
   // It was read in a chain with nothing else in the way, and its line has no option or command.
   claim if result is some(obstacle) {
     found.cut_short is none
@@ -24,14 +26,19 @@ pub fn find(found: Trace) -> Obstacle? {
   reaches_env =
     is_env(line.interpreter) or found.steps.any(step => step is :binary(path, _) and is_env(path))
   if not reaches_env or not reruns(line.argument, given_path(found)) { return none }
+
+  // A trace doesn't look for these, and the kernel would refuse the command for either.
+  is_busy = evidence.find_written(found, is_tried: false) is not none
+  if is_busy or not arguments.fit_again(words, found) { return none }
   Obstacle { culprit: script, problem: :env_loop(line) }
 }
 
-// Traces each path that `name` may stand for. `preview` is the trace of the one that was chosen.
-pub fn gather(name: Str, preview: Trace) -> Evidence {
+// Traces each path that the command may stand for. `preview` is the chosen one's trace.
+pub fn gather(words: [Text], preview: Trace) -> Evidence {
+  name = words[0]
   traces = search.candidates(name).map(path => {
     var found = if path == preview.path { copy preview } else { trace(path) }
-    if find(found) is some(obstacle) { found.steps.push(:obstacle(obstacle)) }
+    if find(words, found) is some(obstacle) { found.steps.push(:obstacle(obstacle)) }
     found
   })
 

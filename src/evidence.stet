@@ -60,7 +60,7 @@ fn examine(path: Str, is_tried: Bool, words: [Text], errno: Int) -> Trace {
 
 // Returns the first of the trace's files that is open for writing. Linux won't tell that of another
 // user's file, but the errno does if the launch can't have opened any other.
-fn find_written(found: Trace, is_tried: Bool) -> Text? {
+pub fn find_written(found: Trace, is_tried: Bool) -> Text? {
   is_alone = is_tried and found.files.size == 1 and not found.is_partial()
   found.files.first_where(file => {
     is_written: Bool? = io.is_open_for_writing(system.any_path(file)) catch _ { none }

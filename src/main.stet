@@ -50,8 +50,8 @@ fn run(words: [Text]) -> u8 {
   claim exec.start called or search.choose(words[0]) returned none or withhold called
   claim before withhold(_, _, obstacle) {
     any search.choose(sought) returned file {
-      sought == words[0] and any env_loop.find(traced) returned loop_found {
-        file == traced.path and loop_found == obstacle
+      sought == words[0] and any env_loop.find(given, traced) returned looping {
+        given == words and file == traced.path and looping == obstacle
       }
     }
   }
@@ -112,7 +112,7 @@ fn run(words: [Text]) -> u8 {
   name = words[0]
   chosen = search.choose(name)
   preview = chosen.map(path => trace(path)) else Trace { path: name }
-  if env_loop.find(preview) is some(obstacle) { return withhold(name, preview, obstacle) }
+  if env_loop.find(words, preview) is some(obstacle) { return withhold(words, preview, obstacle) }
 
   foreseen = env_line.foresee(preview)
   outcome: Outcome = match chosen {
@@ -134,12 +134,12 @@ fn run(words: [Text]) -> u8 {
 }
 
 // Reports a command that isn't to be launched.
-fn withhold(name: Str, preview: Trace, obstacle: Obstacle) -> u8 {
+fn withhold(words: [Text], preview: Trace, obstacle: Obstacle) -> u8 {
   claim before report.render(_, told, _, _) { told == :withheld(obstacle) }
 
   decision: Verdict = :withheld(obstacle)
-  found = env_loop.gather(name, preview)
-  for line in report.render(name, decision, preview, found) { io.print_error(line) }
+  found = env_loop.gather(words, preview)
+  for line in report.render(words[0], decision, preview, found) { io.print_error(line) }
   decision.exit_code()
 }
 

@@ -1,8 +1,11 @@
 #!/usr/bin/env python3
 """Asks the real env which scripts it runs again for ever, and compares the launcher's refusals."""
+import bisect
+import errno
 import itertools
 import os
 import re
+import resource
 import subprocess
 import sys
 
@@ -80,3 +83,31 @@ for env in "/bin/env", "./link", "//usr/bin/../bin/env", "/bin/true":
 for folder in "a=b.d", "-d", "other":
     put(f"{folder}/found", "#!/usr/bin/env\n")
     check(["found", "/bin/true"], f"{folder}/found", {"PATH": folder})
+
+
+def ending_with(size, command, variables):
+    """Returns how a direct run with this many bytes of arguments ends, and leaves them in many."""
+    words = ["x" * (size // 2), "x" * (size - size // 2)]
+    put("many", "\0".join(words))
+    try:
+        return "loops" if count_rounds([command, *words], variables) == ROUNDS else "ends"
+    except OSError as error:
+        return errno.errorcode[error.errno]
+
+
+# Near the limit on arguments, the kernel may refuse the script, or else env's own launch of it.
+resource.setrlimit(resource.RLIMIT_STACK, (1 << 20, 1 << 20))
+put("job", "#!/usr/bin/env A=" + "x" * 100 + "\n")
+put("outer", "#!." + "/" * 100 + "job -x\n")
+for command, variables in itertools.product(["./job", "./outer"], [{}, {"a/b": "hidden"}]):
+    sizes = range((256 << 10) - 1000, 256 << 10)
+    first = sizes[bisect.bisect(sizes, False,
+                                key=lambda size: ending_with(size, command, variables) != "loops")]
+    endings = set()
+    for size in [first - 400, *range(first, first + 400, 20)]:
+        endings.add(ending := ending_with(size, command, variables))
+        report = subprocess.run([PROGRAM, "--args-from", "many", command], timeout=30, text=True,
+                                env={**variables, "LD_SHOW_AUXV": "1"}, capture_output=True).stderr
+        news = {"loops": "it was not launched", "ends": "exited with code 126", "E2BIG": "(E2BIG)"}
+        assert news[ending] in report, f"{command} {ending} with {size} bytes, but:\n{report}"
+    assert endings == set(news), endings

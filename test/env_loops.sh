@@ -51,3 +51,22 @@ expect_exit 0 "$PROGRAM" ./split
 program a=b '#!/usr/bin/env GREETING=hello sh\necho "$GREETING"\n'
 expect_exit 0 "$PROGRAM" ./a=b echo other
 [ "$(< out)" = other ]
+
+# What the kernel itself would refuse never comes to env, and keeps the kernel's error.
+program outer '#!./bare\n'
+program quiet '#!/bin/true\n'
+if ! ./quiet 3>> quiet 2> /dev/null; then  # A few versions of Linux allow this.
+  expect_cause 126 './bare is open for writing' ./outer 3>> bare
+  expect_cause 126 './outer is open for writing' ./outer 3>> outer
+fi
+
+head -c $((32 * $(getconf PAGESIZE))) /dev/zero | tr '\0' x > long
+expect_cause 126 'argument 1 ' --args-from long ./bare
+expect_report '(E2BIG)'
+
+# A file that can't be read is launched, and so it runs until it's stopped.
+if can_close_folders; then
+  chmod 111 bare
+  expect_exit 124 "${as_ordinary_user[@]}" timeout 2 "$PROGRAM" ./bare
+  ! grep -q 'did not start' err || fail 'refused'
+fi
