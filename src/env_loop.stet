@@ -1,11 +1,17 @@
 // Finds a script whose #! line gives env no command. Env then takes the script's own path for the
 // command, and so runs it again for ever, with no error from the kernel.
+import system
 import ./arguments
 import ./chain { Obstacle, Trace }
 import ./evidence { Evidence }
 import ./search
 import ./shebang { is_env }
 import ./trace { trace }
+import ./walk
+
+const loader_variables: List<Text> = [
+  "LD_AUDIT", "LD_DEBUG", "LD_LIBRARY_PATH", "LD_PRELOAD", "LD_TRACE_LOADED_OBJECTS",
+]
 
 // Returns that script, if the launch is sure to come to it and never get past it. The first of
 // `words` is the command's name.
@@ -26,6 +32,7 @@ pub fn find(words: [Text], found: Trace) -> Obstacle? {
   reaches_env =
     is_env(line.interpreter) or found.steps.any(step => step is :binary(path, _) and is_env(path))
   if not reaches_env or not reruns(line.argument, given_path(found)) { return none }
+  if loader_may_interfere(line.argument) { return none }
 
   // A trace doesn't look for these, and the kernel would refuse the command for either.
   is_busy = evidence.find_written(found, is_tried: false) is not none
@@ -50,6 +57,29 @@ pub fn gather(words: [Text], preview: Trace) -> Evidence {
 fn reruns(argument: Str?, path: Str) -> Bool {
   first: Str = argument else path
   not first.starts_with("-") and argument?.has('=') != false and path.has('/') and not path.has('=')
+}
+
+// Env is loaded again in each round, with the inherited variables and the one that the line sets.
+fn loader_may_interfere(argument: Str?) -> Bool {
+  loader_variables.any(name => {
+    (Env.get_any(name) is some(inherited) and interferes(name, inherited))
+      or (argument?.strip_prefix("{name}=") is some(set) and interferes(name, set))
+  })
+}
+
+// Whether one of those variables has the loader exit, or gives env code that might.
+fn interferes(name: Str, value: Str) -> Bool {
+  match name {
+    "LD_TRACE_LOADED_OBJECTS" => true
+    "LD_DEBUG" => value.contains("help")
+    "LD_LIBRARY_PATH" => not value.is_empty() and value.split_in(ascii_set(":;")).any(has_c_library)
+    else => not value.is_empty()
+  }
+}
+
+fn has_c_library(folder: Str) -> Bool {
+  path = walk.join(if folder.is_empty() { "." } else { folder }, "libc.so.6")
+  FileInfo.stat(:path(system.any_path(path)), true) is :ok(_)
 }
 
 // Linux gives an interpreter its script's path as the launch or the previous #! line spelled it.

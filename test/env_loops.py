@@ -84,6 +84,25 @@ for folder in "a=b.d", "-d", "other":
     put(f"{folder}/found", "#!/usr/bin/env\n")
     check(["found", "/bin/true"], f"{folder}/found", {"PATH": folder})
 
+# A variable may stop env as it's loaded, whether the line sets it or it's inherited.
+put("broken/libc.so.6", "")
+for name, value, loops in [("LD_TRACE_LOADED_OBJECTS", "", False), ("LD_DEBUG", "help", False),
+                           ("LD_LIBRARY_PATH", "gone:broken", False), ("LD_BIND_NOW", "1", True),
+                           ("LD_LIBRARY_PATH", "bin:gone", True), ("LD_PRELOAD", "", True)]:
+    put("job", f"#!/usr/bin/env {name}={value}\n")
+    assert check(["./job"], "job") == loops, name
+    put("job", "#!/usr/bin/env\n")
+    assert check(["./job"], "job", {name: value}) == loops, name
+
+# Nobody can tell what a library would do. This one is a pipe, which shows that env was launched.
+os.mkfifo("library")
+for name in "LD_PRELOAD", "LD_AUDIT":
+    put("job", f"#!/usr/bin/env {name}=./library\n")
+    with subprocess.Popen([PROGRAM, "./job"], stderr=subprocess.DEVNULL) as launcher:
+        opened = subprocess.call(["timeout", "30", "sh", "-c", ": > library"])
+        launcher.terminate()
+    assert opened == 0, f"{name} was refused"
+
 
 def ending_with(size, command, variables):
     """Returns how a direct run with this many bytes of arguments ends, and leaves them in many."""
