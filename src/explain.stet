@@ -270,7 +270,7 @@ fn explain_env_loop(line: Shebang, culprit: Str) -> Explanation {
 
     return Explanation {
       finding,
-      detail: "Env takes all of {quote(argument)} for one variable, and the script for the command.",
+      detail: "Env takes {quote(argument)} for one variable, and the script for the command.",
       repair: "Have env split the line's words:",
       command: sed(edit_line, culprit),
     }

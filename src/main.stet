@@ -57,6 +57,7 @@ fn run(words: [Text]) -> u8 {
   }
 
   // Such a script is never launched, and never looks like a success.
+  claim before launch.launch(_, _, _) { last env_loop.find(_, _) returned none }
   claim if withhold called { exec.start never called and result == 126 }
 
   // The report is about a command that started exactly when one did.
@@ -136,6 +137,7 @@ fn run(words: [Text]) -> u8 {
 // Reports a command that isn't to be launched.
 fn withhold(words: [Text], preview: Trace, obstacle: Obstacle) -> u8 {
   claim before report.render(_, told, _, _) { told == :withheld(obstacle) }
+  claim report.render called
 
   decision: Verdict = :withheld(obstacle)
   found = env_loop.gather(words, preview)

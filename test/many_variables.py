@@ -30,7 +30,8 @@ assert seconds < 2, f"the diagnosis took {seconds:.1f} s"
 put("long", "x" * 32 * resource.getpagesize())
 put("script", "#!/bin/true\n")
 put("lost", "#!/usr/bin/env gone\n")
-CASES = [["true"], ["gone"], ["./lost"], ["--args-from", "long", "true"],
+put("endless", "#!/usr/bin/env\n")
+CASES = [["true"], ["gone"], ["./lost"], ["./endless"], ["--args-from", "long", "true"],
          ["--args-from", "many", "true"], ["--args-from", "many", "./script"]]
 VARIABLES = [("V{}", ""), ("{}\udcff", "a=\udcfe"), ("a/{}", "b")]
 for words, (name, value) in itertools.product(CASES, VARIABLES):
