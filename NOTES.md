@@ -28,7 +28,15 @@
 - Only the first obstacle is diagnosed, so a repair may uncover another.
 - A program whose loader starts but can't find a shared library has started. The loader says why.
 - Only /usr/bin/env and /bin/env are looked through, one level deep, and only with a plain name or
-  `-S` and a plain name.
+  `-S` and a plain name. So a looping script that env finds by its name isn't refused.
+- A line that names a link to one of those two is refused as they are. Env is taken to be the usual
+  program, and a security policy or a binfmt_misc rule that would stop the loop isn't seen.
+- Under rule 8, a script that README.md says is refused is still launched if:
+  - its line has no argument and its path begins with `-`, which env takes for an option.
+  - a file in the chain is known to be open for writing. Linux won't tell that of another user's.
+  - the arguments are too large, or would be with the #! lines' words counted twice.
+  - the line or the environment sets `LD_PRELOAD`, `LD_AUDIT`, `LD_TRACE_LOADED_OBJECTS`,
+    `LD_DEBUG=help`, or an `LD_LIBRARY_PATH` with a folder that holds libc.so.6.
 - Env is blamed only if every candidate for NAME has an obstacle. The cause is then the one at which
   env gave up, such as a loop of links, or else that of the file that the rules above would choose.
   A path of over 4,095 bytes doesn't count, since env may then look elsewhere.
